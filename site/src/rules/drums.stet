@@ -16,7 +16,7 @@ pub table Drum | period: Int | middle: F64 | bare_kick: Int {
   six          | 6           | 2.0         | 2_000_000
 }
 
-// The weight on one drum. All the furniture together comes to less than half of this limit.
+// The weight on one drum. All the furniture together comes to about half of this limit.
 pub type Kilograms = Int where 0 <= it <= 1000
 
 const halving_load = 120
