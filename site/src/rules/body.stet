@@ -2,13 +2,11 @@
 import ./furniture { Furniture }
 import ./geometry { Bounds, Point, Polygon, balance_of, bounds_of, heading, point }
 
+const pit_depth = 5.0
+
 pub data Motion { velocity: Point = point(0.0, 0.0), spin: F64 = 0.0 }
 
-// The velocity of the spot that's `arm` away from the center of mass.
-pub fn Motion.at(self, arm: Point) -> Point { @velocity + arm.perpendicular() * @spin }
-
 pub data Body {
-  id: Int,
   kind: Furniture,
   // This is the center of mass.
   position: Point,
@@ -23,12 +21,12 @@ pub data Body {
   calm_ticks: Int = 0,
 }
 
-pub fn Body.new(id: Int, kind: Furniture, position: Point, angle: F64 = 0.0) -> Body {
+pub fn Body.new(kind: Furniture, position: Point, angle: F64 = 0.0) -> Body {
   balance = balance_of(kind.parts())
   shape = kind.parts().map(part => part.moved(heading(0.0), -balance.center))
   parts = shape.map(part => part.moved(heading(angle), position))
   inertia = F64(kind.kilograms) * balance.spread
-  Body { id, kind, position, angle, inertia, shape, bounds: bounds_of(parts), parts }
+  Body { kind, position, angle, inertia, shape, bounds: bounds_of(parts), parts }
 }
 
 pub fn Body.move_by(edit self, shift: Point, turn: F64 = 0.0) {
@@ -37,4 +35,11 @@ pub fn Body.move_by(edit self, shift: Point, turn: F64 = 0.0) {
   facing = heading(@angle)
   @parts = @shape.map(part => part.moved(facing, @position))
   @bounds = bounds_of(@parts)
+}
+
+// Whether it has fallen off the stage and out of sight, where it takes no further part.
+pub fn Body.is_lost(self) -> Bool { @bounds.top < -pit_depth }
+
+pub fn Body.velocity_at(self, spot: Point) -> Point {
+  @motion.velocity + (spot - @position).perpendicular() * @motion.spin
 }

@@ -37,6 +37,7 @@ fn shell_of(drum: Drum) -> Polygon {
 pub fn find_contacts(bodies: [Body]) -> List<Contact> {
   var found = List<Contact>()
   for index, body in bodies {
+    if body.is_lost() { continue }
     for drum in Drum.all {
       for part in body.parts {
         add_contacts(edit found, index, part, :drum(drum), drum_shells[Int(drum)])
@@ -44,7 +45,7 @@ pub fn find_contacts(bodies: [Body]) -> List<Contact> {
     }
 
     for other_index, other in bodies[..index] {
-      if not body.bounds.is_within(lookahead, other.bounds) { continue }
+      if other.is_lost() or not body.bounds.is_within(lookahead, other.bounds) { continue }
       for part in body.parts {
         for other_part in other.parts {
           add_contacts(edit found, index, part, :piece(other_index), other_part)

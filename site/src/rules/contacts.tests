@@ -1,7 +1,7 @@
 import ./geometry { point }
 
 // A trunk is 0.88 m wide and 0.58 m high.
-fn trunk_at(x: F64, bottom: F64) -> Body { Body(0, :trunk, point(x, bottom + 0.29)) }
+fn trunk_at(x: F64, bottom: F64) -> Body { Body(:trunk, point(x, bottom + 0.29)) }
 
 test "a trunk on one drum touches it at two corners" {
   contacts = find_contacts([trunk_at(1.0, 0.0)])

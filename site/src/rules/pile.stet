@@ -1,0 +1,102 @@
+// All the furniture that's been set down, and how it falls, slides and comes to rest.
+import ./body { Body, Motion }
+import ./contacts { Contact, find_contacts }
+import ./solver { solve }
+import ./stacks { spread }
+
+pub const ticks_per_second = 240
+const tick_seconds = 1.0 / F64(ticks_per_second)
+const gravity = 9.8
+
+// A stack comes to rest when no part of it has moved faster than this for a quarter of a second.
+const calm_speed = 0.004
+const ticks_to_rest = 60
+
+const touching_gap = 0.002
+const allowed_overlap = 0.001
+
+pub type Pile { pub readonly bodies: List<Body> = [], contacts: List<Contact> = [] }
+
+pub fn Pile.new() -> Pile { Pile {} }
+
+pub fn Pile.add(edit self, take body: Body) { @bodies.push(body) }
+
+pub fn is_at_rest(body: Body) -> Bool { body.calm_ticks >= ticks_to_rest or body.is_lost() }
+
+pub fn Pile.is_still(self) -> Bool { @bodies.all(is_at_rest) }
+
+// Lets one tick pass. A stack whose pieces are all at rest is left out of the simulation, so not
+// even a rounding error can move it.
+pub fn Pile.step(edit self) {
+  if @is_still() { return }
+  contacts = find_contacts(@bodies).map(contact => with_last_impulses(contact, @contacts))
+  touching = contacts.filter(contact => is_touching(@bodies, contact))
+  awake = spread(@bodies.map(body => not is_at_rest(body)), touching)
+  var working = contacts.filter(contact => is_among(awake, contact))
+  motions = fall(@bodies, edit working)
+  easing = ease_apart(@bodies, working)
+  stirring = spread(List.filled_by(@bodies.size, index => is_stirring(motions[index])), touching)
+  for index, edit body in @bodies {
+    if not awake[index] { continue }
+    body.motion = motions[index]
+    body.calm_ticks = if stirring[index] { 0 } else { body.calm_ticks + 1 }
+    body.move_by(
+      (motions[index].velocity + easing[index].velocity) * tick_seconds,
+      turn: (motions[index].spin + easing[index].spin) * tick_seconds,
+    )
+  }
+
+  @contacts = working + contacts.filter(contact => not is_among(awake, contact))
+}
+
+// The solver needs far fewer rounds if it starts from the last tick's answer.
+fn with_last_impulses(contact: Contact, previous: [Contact]) -> Contact {
+  var found = contact, nearest = 0.02
+  for earlier in previous {
+    if earlier.piece != contact.piece or earlier.against != contact.against { continue }
+    distance = (earlier.at - contact.at).length()
+    if distance < nearest and earlier.normal.dot(contact.normal) > 0.9 {
+      nearest = distance
+      found.push = earlier.push
+      found.friction = earlier.friction
+    }
+  }
+
+  found
+}
+
+// Whether the two sides touch now, or will by the end of this tick.
+fn is_touching(bodies: [Body], contact: Contact) -> Bool {
+  var velocity = bodies[contact.piece].velocity_at(contact.at)
+  if contact.against is :piece(other) { velocity -= bodies[other].velocity_at(contact.at) }
+  contact.gap + min(velocity.dot(contact.normal), 0.0) * tick_seconds <= touching_gap
+}
+
+fn is_among(pieces: [Bool], contact: Contact) -> Bool {
+  match contact.against {
+    :drum(_) => pieces[contact.piece]
+    :piece(other) => pieces[contact.piece] and pieces[other]
+  }
+}
+
+fn is_stirring(motion: Motion) -> Bool { motion.velocity.length() + motion.spin.abs() > calm_speed }
+
+// Each piece's motion after a tick of gravity, where no contact may close by more than its gap.
+fn fall(bodies: [Body], edit contacts: [Contact]) -> List<Motion> {
+  var motions = bodies.map(body => body.motion)
+  for edit motion in motions { motion.velocity.y -= gravity * tick_seconds }
+  solve(bodies, edit motions, edit contacts, contact => -max(contact.gap, 0.0) / tick_seconds)
+  motions
+}
+
+// The motions that undo some of any overlap. They last for one tick and aren't kept, so that
+// mending an overlap can't throw a piece.
+fn ease_apart(bodies: [Body], contacts: [Contact]) -> List<Motion> {
+  var motions = List.filled(bodies.size, Motion {})
+  if contacts.all(contact => contact.gap >= -2.0 * allowed_overlap) { return motions }
+  var fresh = contacts.map(contact => Contact { ..contact, push: 0.0, friction: 0.0 })
+  solve(bodies, edit motions, edit fresh, easing_speed, rounds: 8, grip: 0.0)
+  motions
+}
+
+fn easing_speed(contact: Contact) -> F64 { -0.2 * (contact.gap + allowed_overlap) / tick_seconds }

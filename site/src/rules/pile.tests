@@ -1,0 +1,61 @@
+import ./furniture { Furniture }
+import ./geometry { point }
+
+fn pile_of(pieces: [(Furniture, F64, F64)]) -> Pile {
+  Pile { bodies: pieces.map(((kind, x, y)) => Body(kind, point(x, y))) }
+}
+
+fn run(edit pile: Pile, ticks: Int) {
+  for _ in 0..ticks { pile.step() }
+}
+
+test "a piece falls 4.9 m in its first second" {
+  var pile = pile_of([(:trunk, 0.0, 10.0)])
+  run(edit pile, 240)
+  expect pile.bodies[0].position.y.is_near(5.1, 0.03)
+}
+
+test "a dropped piece lands on the drumheads and comes to rest" {
+  var pile = pile_of([(each(Furniture.all), 0.4, 3.0)])
+  run(edit pile, 720)
+  expect pile.is_still()
+  expect pile.bodies[0].bounds.bottom.is_near(0.0, 0.003)
+}
+
+test "a stack at rest doesn't move at all while another piece crashes down beside it" {
+  var pile = pile_of([(:trunk, -1.0, 0.29), (:ladder, -1.0, 1.58)])
+  run(edit pile, 240)
+  before = copy pile.bodies
+  pile.add(Body(:piano, point(1.0, 4.0), angle: 0.3))
+  run(edit pile, 480)
+  expect pile.bodies[..2] == before
+}
+
+test "a piece that falls on a stack at rest knocks it over" {
+  var pile = pile_of([(:ladder, 0.0, 1.0), (:dresser, 0.0, 2.4)])
+  run(edit pile, 240)
+  expect pile.is_still()
+  pile.add(Body(:piano, point(0.9, 5.0)))
+  run(edit pile, 720)
+  expect pile.bodies[1].position.y < 2.0
+}
+
+test "a piece stays up only if its center is over its support" {
+  (overhang, stays_up) = each((0.42, true), (0.46, false))
+  var pile = pile_of([(:trunk, 0.0, 0.29), (:dresser, overhang, 0.98)])
+  run(edit pile, 720)
+  expect pile.bodies[1].position.y.is_near(0.98, 0.005) == stays_up
+}
+
+test "a ladder holds up a piano that's eight times its weight" {
+  var pile = pile_of([(:ladder, 0.0, 1.0), (:piano, 0.1, 2.575)])
+  run(edit pile, 240)
+  expect pile.is_still()
+  expect (pile.bodies[1].position - point(0.1, 2.575)).length() < 0.003
+}
+
+test "a piece that misses the drums is lost" {
+  var pile = pile_of([(:chair, 4.0, 1.0)])
+  run(edit pile, 480)
+  expect pile.bodies[0].is_lost() and pile.is_still()
+}
