@@ -1,0 +1,58 @@
+// Finds where a piece would be set down, if it were lowered straight from where it's held.
+import ./body { Body }
+import ./geometry { Polygon, point }
+
+// A range of heights.
+data Span { low: F64, high: F64 }
+
+// Returns `held` moved straight down until it meets a piece or a drumhead. If it's held inside
+// something, it rides up to the first place where it fits.
+pub fn set_down(take held: Body, bodies: [Body]) -> Body {
+  var blocked: List<Span> = [Span { low: -F64.infinity(), high: -held.bounds.bottom }]
+  for body in bodies {
+    for other in body.parts {
+      blocked.append(held.parts.filter_map(part => overlapping_lifts(part, other)))
+    }
+  }
+
+  blocked.sort_with((a, b) => a.low < b.low)
+  var lift = -F64.infinity()
+  for span in blocked {
+    if span.low < max(lift, 0.0) { lift = max(lift, span.high) }
+  }
+
+  held.move_by(point(0.0, lift))
+  held
+}
+
+// The distances by which lifting `part` would make it overlap `other`. Both are convex, so the
+// limits are always found at a corner.
+fn overlapping_lifts(part: Polygon, other: Polygon) -> Span? {
+  var lifts: Span? = none
+  for corner in part.corners + other.corners {
+    own = cross_section(part, corner.x) else continue
+    theirs = cross_section(other, corner.x) else continue
+    lifts = widened(lifts, theirs.low - own.high, theirs.high - own.low)
+  }
+
+  lifts
+}
+
+// Where the vertical line at `x` passes through the polygon.
+fn cross_section(polygon: Polygon, x: F64) -> Span? {
+  var section: Span? = none
+  for index in 0..polygon.corners.size {
+    edge = polygon.edge(index)
+    if edge.from.x == edge.to.x { continue }
+    share = (x - edge.from.x) / (edge.to.x - edge.from.x)
+    y = edge.from.mix(edge.to, share).y
+    if 0.0 <= share <= 1.0 { section = widened(section, y, y) }
+  }
+
+  section
+}
+
+fn widened(span: Span?, low: F64, high: F64) -> Span {
+  known = span else return Span { low, high }
+  Span { low: min(known.low, low), high: max(known.high, high) }
+}

@@ -1,0 +1,48 @@
+import ./contacts { find_contacts }
+import ./furniture { Furniture }
+
+fn landing_height(kind: Furniture, x: F64, y: F64) -> F64 {
+  dining_table = set_down(Body(:dining_table, point(0.0, 5.0)), [])
+  set_down(Body(kind, point(x, y)), [dining_table]).bounds.bottom.round_to(6)
+}
+
+test "a trunk lands on the table, beside it or under it, by where it's held" {
+  expect landing_height(:trunk, 0.0, 3.0) == 0.85
+  expect landing_height(:trunk, 1.4, 3.0) == 0.0
+  expect landing_height(:trunk, 0.0, 0.35) == 0.0
+}
+
+test "a piece that's held inside something rides up until it fits" {
+  expect landing_height(:trunk, 0.0, -2.0) == 0.0
+  expect landing_height(:trunk, 0.0, 0.7) == 0.85
+  expect landing_height(:wardrobe, 0.0, -2.0) == 0.85
+}
+
+fn has_corner_on(body: Body, other: Body) -> Bool {
+  for corner in body.parts.flat_map(part => part.corners) {
+    for part in other.parts {
+      for index in 0..part.corners.size {
+        edge = part.edge(index)
+        by_corner = (corner - edge.from).length() + (edge.to - corner).length()
+        if by_corner - (edge.to - edge.from).length() < 1e-9 { return true }
+      }
+    }
+  }
+
+  false
+}
+
+test "a piece that's set down touches something, and overlaps nothing" (
+  holds: List<(Furniture, i8, u8, u8)>,
+) {
+  var bodies = List<Body>()
+  for (kind, x, y, angle) in holds {
+    held = Body(kind, point(F64(x) / 100.0, F64(y) / 40.0), angle: F64(angle) / 40.0)
+    landed = set_down(held, bodies)
+    is_on_piece = bodies.any(body => has_corner_on(landed, body) or has_corner_on(body, landed))
+    expect is_on_piece or landed.bounds.bottom.abs() < 1e-6
+    bodies.push(landed)
+    contacts = find_contacts(bodies).filter(contact => contact.piece == bodies.size - 1)
+    expect contacts.all(contact => contact.gap > -0.001)
+  }
+}
