@@ -30,6 +30,8 @@ pub data Contact {
   friction: F64 = 0.0,
 }
 
+pub fn Contact.unloaded(self) -> Contact { Contact { ..self, push: 0.0, friction: 0.0 } }
+
 fn shell_of(drum: Drum) -> Polygon {
   rectangle(drum.middle - drum_width / 2.0, -drum_depth, drum.middle + drum_width / 2.0, 0.0)
 }

@@ -9,11 +9,11 @@ pub const row_reach = 2.5
 // A bare kick is the speed of an empty drumhead, in micrometers a second. The drums that strike
 // less often strike harder, so that no end of the row is safe.
 pub table Drum | period: Int | middle: F64 | bare_kick: Int {
-  two          | 2           | -2.0        | 1_200_000
-  three        | 3           | -1.0        | 1_400_000
-  four         | 4           | 0.0         | 1_600_000
-  five         | 5           | 1.0         | 1_800_000
-  six          | 6           | 2.0         | 2_000_000
+  two          | 2           | -2.0        | 1_500_000
+  three        | 3           | -1.0        | 1_700_000
+  four         | 4           | 0.0         | 1_900_000
+  five         | 5           | 1.0         | 2_100_000
+  six          | 6           | 2.0         | 2_300_000
 }
 
 // The weight on one drum. All the furniture together comes to about half of this limit.
@@ -27,19 +27,26 @@ pub fn Drum.strikes_on(self, count: Int) -> Bool {
 
 pub fn striking_on(count: Int) -> List<Drum> { Drum.all.filter(drum => drum.strikes_on(count)) }
 
-// The speed of the drumhead under this load, in micrometers a second. The unit is so small that
-// rounding never hides a kilogram.
-pub fn Drum.kick(self, load: Kilograms) -> Int {
-  claim 0 < result <= @bare_kick
+// Drummers who strike together egg each other on, by 20% for each one after the first.
+fn gusto_percent(count: Int) -> Int { 80 + 20 * Drum.all.count(drum => drum.strikes_on(count)) }
 
-  @bare_kick * halving_load / (halving_load + load)
+// The speed of the drumhead on this count and under this load, in micrometers a second. The unit is
+// so small that rounding never hides a kilogram.
+pub fn Drum.kick(self, count: Int, load: Kilograms) -> Int {
+  claim if @strikes_on(count) { result > 0 } else { result == 0 }
+
+  if not @strikes_on(count) { return 0 }
+  @bare_kick / 100 * halving_load / (halving_load + load) * gusto_percent(count)
 }
 
-// How much of its bare kick the drum has left under this load, from 0 to 1.
-pub fn Drum.liveliness(self, load: Kilograms) -> F64 { F64(@kick(load)) / F64(@bare_kick) }
-
-pub proof fn more_weight_always_softens(drum: Drum, lighter: Kilograms, heavier: Kilograms) {
-  claim if lighter < heavier { drum.kick(heavier) < drum.kick(lighter) }
+pub proof fn more_weight_always_softens(
+  drum: Drum,
+  count: Int,
+  lighter: Kilograms,
+  heavier: Kilograms,
+) {
+  require drum.strikes_on(count) and lighter < heavier
+  claim drum.kick(count, heavier) < drum.kick(count, lighter)
 }
 
 pub proof fn all_five_strike_only_on_sixty(count: Int) {

@@ -18,7 +18,11 @@ test "nobody strikes before one or after sixty" {
 }
 
 test "120 kg halves a kick, and 360 kg quarters it" {
-  expect Drum.six.kick(0) == 2_000_000
-  expect Drum.six.kick(120) == 1_000_000
-  expect Drum.two.liveliness(360) == 0.25
+  expect Drum.two.kick(2, 0) == 1_500_000
+  expect Drum.two.kick(2, 120) == 750_000
+  expect Drum.two.kick(2, 360) == 375_000
+}
+
+test "four drummers together strike 60% harder than one alone" {
+  expect Drum.two.kick(12, 0) == 2_400_000
 }

@@ -1,6 +1,7 @@
 // All the furniture that's been set down, and how it falls, slides and comes to rest.
 import ./body { Body, Motion }
 import ./contacts { Contact, find_contacts }
+import ./jolt { Beat, jolts }
 import ./solver { solve }
 import ./stacks { spread }
 
@@ -8,11 +9,16 @@ pub const ticks_per_second = 240
 const tick_seconds = 1.0 / F64(ticks_per_second)
 const gravity = 9.8
 
+// The share of its swaying and spinning that a piece loses each second. A slender tower would
+// otherwise rock for minutes.
+const drag = 0.5
+
 // A stack comes to rest when no part of it has moved faster than this for a quarter of a second.
 const calm_speed = 0.004
 const ticks_to_rest = 60
 
 const touching_gap = 0.002
+const jolting_gap = 0.02
 const allowed_overlap = 0.001
 
 pub type Pile { pub readonly bodies: List<Body> = [], contacts: List<Contact> = [] }
@@ -47,6 +53,18 @@ pub fn Pile.step(edit self) {
   }
 
   @contacts = working + contacts.filter(contact => not is_among(awake, contact))
+}
+
+// Jolts the stacks that rest on the drums which strike on this beat.
+pub fn Pile.jolt(edit self, beat: Beat) {
+  touching = find_contacts(@bodies).filter(contact => contact.gap <= jolting_gap)
+  for index, jolt in jolts(beat, @bodies, touching) {
+    added = jolt else continue
+    edit body = @bodies[index]
+    body.motion.velocity += added.velocity
+    body.motion.spin += added.spin
+    body.calm_ticks = 0
+  }
 }
 
 // The solver needs far fewer rounds if it starts from the last tick's answer.
@@ -84,7 +102,12 @@ fn is_stirring(motion: Motion) -> Bool { motion.velocity.length() + motion.spin.
 // Each piece's motion after a tick of gravity, where no contact may close by more than its gap.
 fn fall(bodies: [Body], edit contacts: [Contact]) -> List<Motion> {
   var motions = bodies.map(body => body.motion)
-  for edit motion in motions { motion.velocity.y -= gravity * tick_seconds }
+  for edit motion in motions {
+    motion.velocity.y -= gravity * tick_seconds
+    motion.velocity.x *= 1.0 - drag * tick_seconds
+    motion.spin *= 1.0 - drag * tick_seconds
+  }
+
   solve(bodies, edit motions, edit contacts, contact => -max(contact.gap, 0.0) / tick_seconds)
   motions
 }
@@ -94,7 +117,7 @@ fn fall(bodies: [Body], edit contacts: [Contact]) -> List<Motion> {
 fn ease_apart(bodies: [Body], contacts: [Contact]) -> List<Motion> {
   var motions = List.filled(bodies.size, Motion {})
   if contacts.all(contact => contact.gap >= -2.0 * allowed_overlap) { return motions }
-  var fresh = contacts.map(contact => Contact { ..contact, push: 0.0, friction: 0.0 })
+  var fresh = contacts.map(contact => contact.unloaded())
   solve(bodies, edit motions, edit fresh, easing_speed, rounds: 8, grip: 0.0)
   motions
 }

@@ -1,5 +1,6 @@
 import ./furniture { Furniture }
 import ./geometry { point }
+import ./helpers { settled }
 
 fn pile_of(pieces: [(Furniture, F64, F64)]) -> Pile {
   Pile { bodies: pieces.map(((kind, x, y)) => Body(kind, point(x, y))) }
@@ -36,7 +37,7 @@ test "a piece that falls on a stack at rest knocks it over" {
   run(edit pile, 240)
   expect pile.is_still()
   pile.add(Body(:piano, point(0.9, 5.0)))
-  run(edit pile, 720)
+  run(edit pile, 1440)
   expect pile.bodies[1].position.y < 2.0
 }
 
@@ -58,4 +59,19 @@ test "a piece that misses the drums is lost" {
   var pile = pile_of([(:chair, 4.0, 1.0)])
   run(edit pile, 480)
   expect pile.bodies[0].is_lost() and pile.is_still()
+}
+
+test "a column of six ladders comes to rest without swaying" {
+  var pile = Pile()
+  for level in 0..6 {
+    pile.add(Body(:ladder, point(0.01 * F64(level % 2), 1.0 + 2.0 * F64(level))))
+  }
+
+  run(edit pile, 480)
+  expect pile.is_still() and pile.bodies[5].position.x.is_near(0.01, 0.001)
+}
+
+test "a slender tower that's set rocking comes to rest" {
+  tower = [Furniture.stepladder, :ladder, :ladder, :piano, :chair, :wardrobe]
+  expect settled(tower.map(kind => (kind, 0.0))).is_still()
 }

@@ -31,7 +31,7 @@ pub fn solve(
   edit motions: [Motion],
   edit contacts: [Contact],
   least_speed: fn(Contact) -> F64,
-  rounds: Int = 20,
+  rounds: Int = 30,
   grip: F64 = 0.7,
 ) {
   var masses = List.filled_by(bodies.size, index => mass_of(bodies[index], motions[index]))
@@ -39,6 +39,7 @@ pub fn solve(
   speeds = contacts.map(least_speed)
   normals = contacts.map(contact => Axis(masses, contact, contact.normal))
   tangents = contacts.map(contact => Axis(masses, contact, contact.normal.perpendicular()))
+  seesaws = seesaws_of(masses, normals)
   for index, contact in contacts {
     normals[index].apply(edit masses, contact.push)
     tangents[index].apply(edit masses, contact.friction)
@@ -50,6 +51,18 @@ pub fn solve(
         normals[index].correct(edit masses, speeds[index], contact.push, 0.0, F64.infinity())
       limit = grip * contact.push
       contact.friction = tangents[index].correct(edit masses, 0.0, contact.friction, -limit, limit)
+    }
+
+    for (index, seesaw) in seesaws {
+      shifted = seesaw.correct(
+        edit masses,
+        speeds[index] - speeds[index - 1],
+        0.0,
+        -contacts[index].push,
+        contacts[index - 1].push,
+      )
+      contacts[index].push += shifted
+      contacts[index - 1].push -= shifted
     }
   }
 
@@ -73,6 +86,31 @@ fn Axis.new(masses: [Mass], contact: Contact, direction: Point) -> Axis {
   second_lever = (contact.at - masses[second].center).cross(direction)
   resistance = 1.0 / (masses[first].give(first_lever) + masses[second].give(second_lever))
   Axis { first, second, direction, first_lever, second_lever, resistance }
+}
+
+// A seesaw moves impulse to a contact from the one before it, where both join the same two masses.
+// Without them a tall, narrow piece takes hundreds of rounds to find its balance, and it sways.
+fn seesaws_of(masses: [Mass], normals: [Axis]) -> List<(Int, Axis)> {
+  var seesaws = List<(Int, Axis)>()
+  for index in 1..normals.size {
+    (from, to) = (normals[index - 1], normals[index])
+    if from.first != to.first or from.second != to.second { continue }
+    if from.direction.dot(to.direction) < 1.0 - 1e-12 { continue }
+    lever = to.first_lever - from.first_lever
+    if lever.abs() < 0.001 { continue }
+    give = (masses[to.first].inverse_inertia + masses[to.second].inverse_inertia) * lever * lever
+    seesaw = Axis {
+      ..to,
+      direction: point(0.0, 0.0),
+      first_lever: lever,
+      second_lever: lever,
+      resistance: 1.0 / give,
+    }
+
+    seesaws.push((index, seesaw))
+  }
+
+  seesaws
 }
 
 // Adjusts `impulse` toward the one that gives `speed`, within the limits, and returns it.

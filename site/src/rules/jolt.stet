@@ -1,0 +1,56 @@
+// What a beat does to the furniture.
+import ./body { Body, Motion }
+import ./contacts { Contact }
+import ./drums { Drum, Kilograms, drum_width, last_count }
+import ./solver { solve }
+import ./stacks { spread }
+
+// A struck head bulges, so its rim has only this share of the kick at its middle.
+const rim_share = 0.6
+
+// Furniture is springy, so a jolt grows by this share with each meter that it travels up.
+const spring = 0.07
+
+// On sixty, everything on the drums gets this much upward speed as well as the five kicks.
+const finale_leap = 2.2
+
+// A count, and the loads that were on the drums when it came.
+pub data Beat { count: Int = 0, loads: [Kilograms; 5] = [0; 5] }
+
+// The drum's kick in meters a second, which is 0 if it doesn't strike on this beat.
+pub fn Beat.speed(self, drum: Drum) -> F64 { F64(drum.kick(@count, @loads[Int(drum)])) / 1e6 }
+
+// The shape of a struck drumhead: its share of the full kick, at this distance from its middle.
+pub fn bulge(offset: F64) -> F64 {
+  1.0 - (1.0 - rim_share) * (2.0 * offset / drum_width).powi(2)
+}
+
+// The motion that the beat adds to each piece, or none if its stack isn't on a struck drum.
+pub fn jolts(beat: Beat, bodies: [Body], touching: [Contact]) -> List<Motion?> {
+  var struck = List.filled(bodies.size, false)
+  for contact in touching {
+    if contact.against is :drum(drum) and drum.strikes_on(beat.count) {
+      struck[contact.piece] = true
+    }
+  }
+
+  var motions = List.filled(bodies.size, Motion {})
+  var fresh = touching.map(contact => contact.unloaded())
+  solve(bodies, edit motions, edit fresh, contact => head_speed(beat, contact), rounds: 400)
+  jolted = spread(struck, touching)
+  List.filled_by(bodies.size, index => {
+    if jolted[index] { some(sprung(beat, bodies[index], motions[index])) } else { none }
+  })
+}
+
+// How fast a drumhead comes at this contact, in meters a second.
+fn head_speed(beat: Beat, contact: Contact) -> F64 {
+  :drum(drum) = contact.against else return 0.0
+  beat.speed(drum) * bulge(contact.at.x - drum.middle) * max(contact.normal.y, 0.0)
+}
+
+fn sprung(beat: Beat, body: Body, take motion: Motion) -> Motion {
+  if beat.count == last_count { motion.velocity.y += finale_leap }
+  motion.velocity.y *= 1.0 + spring * body.position.y
+  motion
+}

@@ -1,0 +1,35 @@
+import ./furniture { Furniture }
+import ./geometry { point }
+import ./helpers { settled, stacked }
+
+test "a trunk weighs on the drum that it's on, or on both if it's across a seam" {
+  expect weigh([]) == [0, 0, 0, 0, 0]
+  expect weigh(stacked([(:trunk, -2.0)])) == [90, 0, 0, 0, 0]
+  expect weigh(stacked([(:trunk, 1.5)])) == [0, 0, 0, 45, 45]
+}
+
+test "a dresser with a quarter of its base on a drum puts a quarter of its weight there" {
+  expect weigh(stacked([(:dresser, 0.78)])) == [0, 0, 9, 27, 0]
+}
+
+test "a table bridges a drum, and its nearer leg takes more of what's on it" {
+  expect weigh(stacked([(:dining_table, 0.0)])) == [0, 14, 0, 14, 0]
+  expect weigh(stacked([(:dining_table, 0.0), (:dresser, 0.32)])) == [0, 24, 0, 40, 0]
+}
+
+test "a piece in the air has no weight on the drums, and isn't standing" {
+  bodies = stacked([(:trunk, 0.0), (:ladder, 0.0)]) + [Body(:piano, point(0.0, 6.0))]
+  expect weigh(bodies) == [0, 0, 104, 0, 0]
+  expect standing_height(bodies) == 258
+  expect standing_height([]) == 0
+}
+
+test "once the furniture is at rest, the drums carry all its weight" (
+  pieces: [(Furniture, i8); 6],
+) {
+  pile = settled(pieces.map(((kind, x)) => (kind, F64(x) / 90.0)))
+  total = pile.bodies.filter(body => not body.is_lost()).sum(body => body.kind.kilograms)
+
+  // Each of the five loads is rounded by up to half a kilogram.
+  expect (weigh(pile.bodies).sum(load => Int(load)) - total).abs() <= 2
+}
