@@ -1,7 +1,7 @@
 // What a beat does to the furniture.
 import ./body { Body, Motion }
 import ./contacts { Contact }
-import ./drums { Drum, Kilograms, drum_width, last_count }
+import ./drums { Drum, Kilograms, drum_width, last_count, striking_on }
 import ./solver { solve }
 import ./stacks { spread }
 
@@ -16,6 +16,8 @@ const finale_leap = 2.2
 
 // A count, and the loads that were on the drums when it came.
 pub data Beat { count: Int = 0, loads: [Kilograms; 5] = [0; 5] }
+
+pub fn Beat.is_silent(self) -> Bool { striking_on(@count).is_empty() }
 
 // The drum's kick in meters a second, which is 0 if it doesn't strike on this beat.
 pub fn Beat.speed(self, drum: Drum) -> F64 { F64(drum.kick(@count, @loads[Int(drum)])) / 1e6 }

@@ -1,0 +1,141 @@
+// One performance, from the first piece to the final measurement.
+import math { pi }
+import ./body { Body }
+import ./drums { Kilograms, last_count, row_reach }
+import ./furniture { Furniture, delivery }
+import ./geometry { Point, point }
+import ./jolt { Beat }
+import ./lowering { set_down }
+import ./pile { Pile, ticks_per_second }
+import ./weighing { standing_height, weigh }
+
+pub const ticks_per_count = ticks_per_second
+
+// This long before a beat, the drummers can be heard winding up for it.
+pub const wind_up_ticks = ticks_per_count / 2
+
+// The flash catches the tower near the top of its leap, and holds it there while the paper is read.
+const finale_tick = last_count * ticks_per_count
+const flash_tick = finale_tick + ticks_per_second * 3 / 10
+const thaw_tick = flash_tick + 5 * ticks_per_second
+
+// A tower that's still rocking by now is measured as it stands.
+const last_tick = thaw_tick + 15 * ticks_per_second
+
+const delivery_ticks = ticks_per_count
+const hop_ticks = ticks_per_count * 3 / 4
+
+pub type Phase = ready | building | leaping | frozen | falling | over
+
+// Where the player holds the next piece, and by how many quarters it's been turned clockwise.
+pub data Hold { at: Point, turns: Int = 0 }
+
+// Something that the audience should hear or see at this moment.
+pub type Cue = wind_up(Beat) | beat(Beat) | knock(Furniture) | crash | flash | curtain
+
+pub type Show {
+  pub readonly seed: Int,
+  pub readonly pile: Pile = Pile(),
+  pub readonly ticks: Int = 0,
+  // These are yet to be set down, and the first is next.
+  pub readonly waiting: List<Furniture>,
+  arrival_tick: Int = 0,
+  pub readonly last_beat: Beat = Beat {},
+  // These two are what the gauges show. Heights are in centimeters.
+  pub readonly loads: [Kilograms; 5] = [0; 5],
+  pub readonly height: Int = 0,
+  pub readonly height_at_sixty: Int = 0,
+  is_over: Bool = false,
+}
+
+pub fn Show.new(seed: Int) -> Show { Show { seed, waiting: delivery(seed) } }
+
+pub fn Show.count(self) -> Int { min(@ticks / ticks_per_count, last_count) }
+
+// The count and its fraction, which stand still during the flash.
+pub fn Show.time(self) -> F64 {
+  F64(min(@ticks, flash_tick) + max(@ticks - thaw_tick, 0)) / F64(ticks_per_count)
+}
+
+pub fn Show.phase(self) -> Phase {
+  if @is_over { return :over }
+  if @pile.bodies.is_empty() { return :ready }
+  if @ticks < finale_tick { return :building }
+  if @ticks < flash_tick { return :leaping }
+  if @ticks < thaw_tick { :frozen } else { :falling }
+}
+
+pub fn Show.in_hand(self) -> Furniture? {
+  if @ticks < @arrival_tick or @ticks >= finale_tick { return none }
+  @waiting.first()
+}
+
+// The piece in hand, where it's held. It can't be carried past the ends of the row.
+pub fn Show.held(self, hold: Hold) -> Body? {
+  at = point(hold.at.x.clamp(-row_reach, row_reach), hold.at.y)
+  Body(try @in_hand(), at, angle: -F64(hold.turns) * pi / 2.0)
+}
+
+// The piece in hand, where it would be set down.
+pub fn Show.landing(self, hold: Hold) -> Body? { set_down(try @held(hold), @pile.bodies) }
+
+// Sets down the piece in hand, if there is one. The first piece starts the count.
+pub fn Show.place(edit self, hold: Hold) {
+  body = @landing(hold) else return
+  @pile.add(body)
+  _ = @waiting.remove(0)
+  @arrival_tick = @ticks + delivery_ticks
+}
+
+pub fn Show.tick(edit self) -> List<Cue> {
+  phase = @phase()
+  if phase is :ready | :over { return [] }
+  @ticks += 1
+  if phase is :frozen { return [] }
+  var cues = step_aloud(edit @pile)
+  if phase is :building { cues.append(@keep_time()) }
+  if @ticks == flash_tick { cues.push(:flash) }
+  if phase is :falling and (@pile.is_still() or @ticks >= last_tick) {
+    @height = standing_height(@pile.bodies)
+    @is_over = true
+    cues.push(:curtain)
+  }
+
+  cues
+}
+
+// Does whatever is due at this point in the count.
+fn Show.keep_time(edit self) -> List<Cue> {
+  into_count = @ticks % ticks_per_count
+
+  // The gauges hold steady just after a beat, while the furniture is in the air.
+  is_hopping = into_count > 0 and into_count < hop_ticks and not @last_beat.is_silent()
+  if into_count % 12 == 0 and (not is_hopping or @pile.is_still()) {
+    @loads = weigh(@pile.bodies)
+    @height = standing_height(@pile.bodies)
+  }
+
+  if into_count == ticks_per_count - wind_up_ticks {
+    return [:wind_up(Beat { count: @count() + 1, loads: @loads })]
+  }
+
+  if into_count != 0 { return [] }
+  if @ticks == finale_tick { @height_at_sixty = @height }
+  @last_beat = Beat { count: @count(), loads: @loads }
+  @pile.jolt(@last_beat)
+  [:beat(@last_beat)]
+}
+
+// Steps the pile, and reports the pieces that stopped suddenly or reached the orchestra pit.
+fn step_aloud(edit pile: Pile) -> List<Cue> {
+  before = pile.bodies.map(body => (body.motion.velocity, body.is_lost()))
+  pile.step()
+  var cues = List<Cue>()
+  for index, body in pile.bodies {
+    (velocity, was_lost) = before[index]
+    if (body.motion.velocity - velocity).length() > 1.2 { cues.push(:knock(body.kind)) }
+    if body.is_lost() and not was_lost { cues.push(:crash) }
+  }
+
+  cues
+}

@@ -1,0 +1,91 @@
+import ./drums { Drum }
+
+fn show_of(pieces: [Furniture]) -> Show { Show { seed: 0, waiting: pieces } }
+
+fn above(x: F64, turns: Int = 0) -> Hold { Hold { at: point(x, 30.0), turns } }
+
+fn run_until(edit show: Show, tick: Int) -> List<Cue> {
+  var cues = List<Cue>()
+  while show.ticks < tick and not show.is_over { cues.append(show.tick()) }
+  cues
+}
+
+test "the count waits for the first piece" {
+  var show = Show(1)
+  expect show.tick().is_empty() and show.ticks == 0 and show.phase() == :ready
+  show.place(above(0.0))
+  _ = run_until(edit show, 3 * 240)
+  expect show.count() == 3 and show.phase() == :building
+}
+
+test "pieces arrive one at a time, a count apart, until there are none" {
+  var show = show_of([:trunk, :ladder])
+  show.place(above(0.0))
+  show.place(above(1.0))
+  expect show.pile.bodies.size == 1 and show.in_hand() is none
+  _ = run_until(edit show, 240)
+  expect show.in_hand() == :ladder
+  show.place(above(0.0, turns: 1))
+  _ = run_until(edit show, 480)
+  expect show.in_hand() is none and show.height == 58 + 52
+}
+
+test "a trunk that's set down just before a beat muffles it" {
+  var show = show_of([:lamp, :trunk])
+  show.place(above(2.0))
+  _ = run_until(edit show, 479)
+  show.place(above(-2.0))
+  expect show.tick() == [:beat(Beat { count: 2, loads: [90, 0, 0, 0, 6] })]
+}
+
+test "a stack on one drum starts to move on that drum's beats, and at no other time" {
+  drum = each(Drum.all)
+  var show = show_of([:trunk]), jolted = List<Int>()
+  show.place(above(drum.middle))
+  while show.ticks < finale_tick {
+    before = copy show.pile
+    _ = show.tick()
+    if before.is_still() and show.pile != before { jolted.push(show.ticks) }
+  }
+
+  expect jolted == List.filled_by(60 / drum.period, index => (index + 1) * drum.period * 240)
+}
+
+test "nothing can be set down once sixty has struck" {
+  var show = show_of([:trunk, :ladder])
+  show.place(above(0.0))
+  _ = run_until(edit show, finale_tick)
+  show.place(above(0.0))
+  cues = run_until(edit show, last_tick)
+  expect cues.filter(cue => cue is :flash | :curtain) == [:flash, :curtain]
+  expect show.height == 58 and show.height_at_sixty == 58
+}
+
+test "a piece that topples off the end crashes once, and scores nothing" {
+  var show = show_of([:dining_table])
+  show.place(above(9.0))
+  expect run_until(edit show, last_tick).count(cue => cue is :crash) == 1
+  expect show.phase() == :over and show.height == 0
+}
+
+test "however it's built, the tower is off the drums in the flash, and stays put until the thaw" (
+  seed: u8,
+  moves: [(i8, u8); 4],
+) {
+  set_time_limit(120s)
+
+  // Starting late keeps this quick, and leaves no time for the tower to fall down first.
+  var show = Show { seed, waiting: delivery(seed)[Int(seed) % 9..], ticks: 54 * 240 }
+  for (x, turns) in moves {
+    show.place(above(F64(x) / 100.0, turns: turns % 4))
+    _ = run_until(edit show, show.arrival_tick)
+  }
+
+  _ = run_until(edit show, finale_tick - 1)
+  resting = show.pile.bodies.map(body => body.motion.velocity.length() < 0.1)
+  _ = run_until(edit show, flash_tick)
+  for index, body in show.pile.bodies { expect body.bounds.bottom > 0.1 or not resting[index] }
+  photographed = copy show.pile
+  _ = run_until(edit show, thaw_tick)
+  expect show.pile == photographed
+}
