@@ -1,9 +1,9 @@
 // What a beat does to the furniture.
 import ./body { Body, Motion }
 import ./contacts { Contact }
-import ./drums { Drum, Kilograms, drum_width, last_count, striking_on }
+import ./drums { Drum, Kilograms, drum_width, last_count }
 import ./solver { solve }
-import ./stacks { spread }
+import ./stacks { has_no_mark, spread, stands_apart }
 
 // A struck head bulges, so its rim has only this share of the kick at its middle.
 const rim_share = 0.6
@@ -17,7 +17,11 @@ const finale_leap = 2.2
 // A count, and the loads that were on the drums when it came.
 pub data Beat { count: Int = 0, loads: [Kilograms; 5] = [0; 5] }
 
-pub fn Beat.is_silent(self) -> Bool { striking_on(@count).is_empty() }
+pub fn Beat.is_silent(self) -> Bool { not Drum.all.any(drum => drum.strikes_on(@count)) }
+
+pub fn Beat.strikes(self, contact: Contact) -> Bool {
+  contact.against is :drum(drum) and drum.strikes_on(@count)
+}
 
 // The drum's kick in meters a second, which is 0 if it doesn't strike on this beat.
 pub fn Beat.speed(self, drum: Drum) -> F64 { F64(drum.kick(@count, @loads[Int(drum)])) / 1e6 }
@@ -27,13 +31,33 @@ pub fn bulge(offset: F64) -> F64 {
   1.0 - (1.0 - rim_share) * (2.0 * offset / drum_width).powi(2)
 }
 
+// Whether the marked pieces are clear of all the others, and of every drum that strikes.
+pub spec fn is_spared(stack: [Bool], beat: Beat, touching: [Contact]) -> Bool {
+  stands_apart(stack, touching) and every contact in touching {
+    if beat.strikes(contact) { stack.get(contact.piece) != true }
+  }
+}
+
 // The motion that the beat adds to each piece, or none if its stack isn't on a struck drum.
 pub fn jolts(beat: Beat, bodies: [Body], touching: [Contact]) -> List<Motion?> {
+  claim result.size == bodies.size
+  claim every stack: List<Bool> {
+    if stack.size == bodies.size and is_spared(stack, beat, touching) {
+      every index in 0..stack.size {
+        if stack[index] { result[index] is none }
+      }
+    }
+  }
+
   var struck = List.filled(bodies.size, false)
   for contact in touching {
-    if contact.against is :drum(drum) and drum.strikes_on(beat.count) {
-      struck[contact.piece] = true
+    invariant every stack: List<Bool> {
+      if stack.size == bodies.size and is_spared(stack, beat, touching) {
+        has_no_mark(stack, struck)
+      }
     }
+
+    if beat.strikes(contact) { struck[contact.piece] = true }
   }
 
   var motions = List.filled(bodies.size, Motion {})

@@ -1,9 +1,9 @@
 // All the furniture that's been set down, and how it falls, slides and comes to rest.
 import ./body { Body, Motion }
 import ./contacts { Contact, find_contacts }
-import ./jolt { Beat, jolts }
+import ./jolt { Beat, is_spared, jolts }
 import ./solver { solve }
-import ./stacks { spread }
+import ./stacks { spread, stands_apart }
 
 pub const ticks_per_second = 240
 const tick_seconds = 1.0 / F64(ticks_per_second)
@@ -31,12 +31,34 @@ pub fn is_at_rest(body: Body) -> Bool { body.calm_ticks >= ticks_to_rest or body
 
 pub fn Pile.is_still(self) -> Bool { @bodies.all(is_at_rest) }
 
+// Whether all the marked pieces are at rest, and no other piece touches one of them.
+spec fn is_undisturbed(stack: [Bool], bodies: [Body]) -> Bool {
+  stack.size == bodies.size
+    and stands_apart(stack, find_contacts(bodies).filter(contact => is_touching(bodies, contact)))
+    and every index in 0..stack.size {
+      if stack[index] { is_at_rest(bodies[index]) }
+    }
+}
+
+spec fn is_unchanged(stack: [Bool], before: [Body], after: [Body]) -> Bool {
+  every index in 0..stack.size {
+    if stack[index] { identical(after[index], before[index]) }
+  }
+}
+
 // Lets one tick pass. A stack whose pieces are all at rest is left out of the simulation, so not
 // even a rounding error can move it.
 pub fn Pile.step(edit self) {
+  claim @bodies.size == old @bodies.size
+  claim if old @is_still() { identical(self, old self) }
+  claim every stack: List<Bool> {
+    if is_undisturbed(stack, old @bodies) { is_unchanged(stack, old @bodies, @bodies) }
+  }
+
   if @is_still() { return }
-  contacts = find_contacts(@bodies).map(contact => with_last_impulses(contact, @contacts))
-  touching = contacts.filter(contact => is_touching(@bodies, contact))
+  found = find_contacts(@bodies)
+  touching = found.filter(contact => is_touching(@bodies, contact))
+  contacts = found.map(contact => with_last_impulses(contact, @contacts))
   awake = spread(@bodies.map(body => not is_at_rest(body)), touching)
   var working = contacts.filter(contact => is_among(awake, contact))
   motions = fall(@bodies, edit working)
@@ -55,10 +77,22 @@ pub fn Pile.step(edit self) {
   @contacts = working + contacts.filter(contact => not is_among(awake, contact))
 }
 
+fn jolting_contacts(bodies: [Body]) -> List<Contact> {
+  find_contacts(bodies).filter(contact => contact.gap <= jolting_gap)
+}
+
 // Jolts the stacks that rest on the drums which strike on this beat.
 pub fn Pile.jolt(edit self, beat: Beat) {
-  touching = find_contacts(@bodies).filter(contact => contact.gap <= jolting_gap)
-  for index, jolt in jolts(beat, @bodies, touching) {
+  claim @bodies.size == old @bodies.size
+  claim if beat.is_silent() { identical(self, old self) }
+  claim every stack: List<Bool> {
+    if stack.size == @bodies.size and is_spared(stack, beat, jolting_contacts(old @bodies)) {
+      is_unchanged(stack, old @bodies, @bodies)
+    }
+  }
+
+  if beat.is_silent() { return }
+  for index, jolt in jolts(beat, @bodies, jolting_contacts(@bodies)) {
     added = jolt else continue
     edit body = @bodies[index]
     body.motion.velocity += added.velocity

@@ -1,7 +1,7 @@
 // One performance, from the first piece to the final measurement.
 import math { pi }
-import ./body { Body }
-import ./drums { Kilograms, last_count, row_reach }
+import ./body { Body, Motion }
+import ./drums { Drum, Kilograms, last_count, row_reach }
 import ./furniture { Furniture, delivery }
 import ./geometry { Point, point }
 import ./jolt { Beat }
@@ -47,6 +47,7 @@ pub type Show {
   pub readonly height_at_sixty: Int = 0,
   is_over: Bool = false,
 }
+  claim @ticks >= 0
 
 pub fn Show.new(seed: Int) -> Show { Show { seed, waiting: delivery(seed) } }
 
@@ -81,13 +82,42 @@ pub fn Show.landing(self, hold: Hold) -> Body? { set_down(try @held(hold), @pile
 
 // Sets down the piece in hand, if there is one. The first piece starts the count.
 pub fn Show.place(edit self, hold: Hold) {
+  // The piece arrives without any motion, and nothing that was there is moved.
+  claim every index, body in old @pile.bodies { identical(@pile.bodies[index], body) }
+  claim every body in @pile.bodies[old @pile.bodies.size..] { identical(body.motion, Motion {}) }
+  claim if old @ticks >= finale_tick { identical(self, old self) }
+
   body = @landing(hold) else return
   @pile.add(body)
   _ = @waiting.remove(0)
   @arrival_tick = @ticks + delivery_ticks
 }
 
+spec fn is_strike(tick: Int) -> Bool {
+  tick % ticks_per_count == 0
+    and 0 < tick <= finale_tick
+    and any drum: Drum { tick / ticks_per_count % drum.period == 0 }
+}
+
 pub fn Show.tick(edit self) -> List<Cue> {
+  // There are no hidden shoves: furniture at rest is changed by nothing but a strike.
+  claim if old @pile.is_still() and not is_strike(@ticks) { identical(@pile, old @pile) }
+
+  // No tick is skipped, and every strike is announced half a count ahead and again as it lands.
+  spec is_running = old @phase() is not :ready | :over
+  claim @ticks == old @ticks + (if is_running { 1 } else { 0 })
+  claim if is_running and is_strike(@ticks + wind_up_ticks) {
+    any cue in result {
+      cue is :wind_up(beat) and beat.count * ticks_per_count == @ticks + wind_up_ticks
+    }
+  }
+
+  claim if is_running and is_strike(@ticks) {
+    any cue in result {
+      cue is :beat(beat) and beat.count * ticks_per_count == @ticks
+    }
+  }
+
   phase = @phase()
   if phase is :ready | :over { return [] }
   @ticks += 1

@@ -1,5 +1,3 @@
-import ./drums { Drum }
-
 fn show_of(pieces: [Furniture]) -> Show { Show { seed: 0, waiting: pieces } }
 
 fn above(x: F64, turns: Int = 0) -> Hold { Hold { at: point(x, 30.0), turns } }
