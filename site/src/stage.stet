@@ -2,6 +2,10 @@
 import browser
 import ./camera { Camera }
 import ./paint/scene { paint_scene }
+import ./poster { poster_tower }
+import ./pulse { pulses_at }
+import ./rules/jolt { Beat }
+import ./rules/weighing { weigh }
 
 pub view Stage() {
   <canvas
@@ -14,10 +18,11 @@ pub view Stage() {
 
 fn animate(canvas: HTMLCanvasElement) {
   pen = canvas.get_context("2d", alpha: false) else return
+  tower = poster_tower()
   loop {
     _ = await Window.next_frame()
     (width, height) = fit_to_screen(canvas)
-    paint_scene(pen, Camera(width, height, 4.6, 5.5))
+    paint_scene(pen, Camera(width, height, 4.6, 5.5), tower, pulses_at(0.0, weigh(tower), Beat {}))
   }
 }
 

@@ -1,5 +1,6 @@
 // Finds where a piece would be set down, if it were lowered straight from where it's held.
 import ./body { Body }
+import ./furniture { Furniture }
 import ./geometry { Polygon, point }
 
 // A range of heights.
@@ -23,6 +24,13 @@ pub fn set_down(take held: Body, bodies: [Body]) -> Body {
 
   held.move_by(point(0.0, lift))
   held
+}
+
+// Lowers each piece from high above, upright, with its center at the given x.
+pub fn stacked(pieces: [(Furniture, F64)]) -> List<Body> {
+  var bodies = List<Body>()
+  for (kind, x) in pieces { bodies.push(set_down(Body(kind, point(x, 50.0)), bodies)) }
+  bodies
 }
 
 // The distances by which lifting `part` would make it overlap `other`. Both are convex, so the

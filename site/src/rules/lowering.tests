@@ -1,5 +1,4 @@
 import ./contacts { find_contacts }
-import ./furniture { Furniture }
 
 fn landing_height(kind: Furniture, x: F64, y: F64) -> F64 {
   dining_table = set_down(Body(:dining_table, point(0.0, 5.0)), [])

@@ -1,6 +1,7 @@
 import ./furniture { Furniture }
 import ./geometry { point }
-import ./helpers { settled, stacked }
+import ./helpers { settled }
+import ./lowering { stacked }
 
 test "a trunk weighs on the drum that it's on, or on both if it's across a seam" {
   expect weigh([]) == [0, 0, 0, 0, 0]

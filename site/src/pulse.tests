@@ -1,0 +1,21 @@
+fn pulses(time: F64) -> List<Pulse> { pulses_at(time, [120, 0, 0, 0, 0], Beat {}) }
+
+test "a drum shows its warning in the count before it strikes, and in no other" {
+  count = each(1..=66)
+  for pulse in pulses(F64(count) - 0.5) {
+    is_coming = count <= 60 and count % pulse.drum.period == 0
+    expect pulse.warning() == (if is_coming { 0.5 } else { 0.0 })
+  }
+}
+
+test "the mallets meet the drum exactly on its beats" {
+  count = each(0..=66)
+  for pulse in pulses(F64(count)) {
+    expect (pulse.backswing() == 0.0) == pulse.drum.strikes_on(count)
+  }
+}
+
+test "a warning is sized by the kick that's coming" {
+  expect pulses(1.5)[0].next_kick == 0.75
+  expect pulses(11.5)[0].next_kick == 1.2
+}
