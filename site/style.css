@@ -1,11 +1,12 @@
 @import "stet/look";
 
-@palette { color: #e6b450; gray: warm }
+@palette { color: #a8232f; gray: warm }
 
 :root {
   --ink: #1f1114;
   --cream: #f7ecd2;
   --brass: #e6b450;
+  --red: #a8232f;
   --font-sans: "Times New Roman", "Liberation Serif", serif;
   --font-heading: var(--font-sans);
   --font-size: 17px;
@@ -19,6 +20,7 @@
   background: var(--ink);
   color: var(--cream);
   user-select: none;
+  font-size: clamp(10px, min(1.33vw, 2.6vh), 24px);
 }
 
 .stage {
@@ -28,3 +30,62 @@
   height: 100%;
   touch-action: none;
 }
+
+.stage:focus-visible { outline: none }
+.stage.holding { cursor: grab }
+
+/* Everything that's written stands on a cream placard with a ruled border. */
+.placard {
+  display: grid;
+  gap: 0.7em;
+  padding: 1.3em 1.2em;
+  border: 2px solid var(--ink);
+  outline: 1px solid var(--red);
+  outline-offset: -8px;
+  border-radius: 3px;
+  background: var(--cream);
+  color: var(--ink);
+  box-shadow: 0 8px 24px #0008;
+  font-size: 1em;
+  line-height: 1.3;
+  text-align: center;
+}
+
+.placard :is(h1, h2, p, dl, dd) { margin: 0; color: inherit; font-size: 1em }
+.placard h2 { font-size: 2em; font-weight: bold }
+.placard button { height: auto; padding: 0.5em 1em; font-size: 1.1em; font-weight: bold }
+
+.placard .eyebrow {
+  color: var(--red);
+  font-size: 0.76em;
+  font-weight: bold;
+  letter-spacing: 0.1em;
+  text-transform: uppercase;
+}
+
+.playbill { position: absolute; top: 45%; left: 1.2em; width: 18.5em; translate: 0 -50% }
+.playbill h1 { font-size: 2.3em; font-weight: bold; line-height: 1 }
+.playbill h1 span { display: block; color: var(--red); font-size: 1.6em; font-style: italic }
+
+.instructions {
+  display: grid;
+  grid-template-columns: auto auto;
+  justify-content: center;
+  gap: 0.1em 0.8em;
+  text-align: left;
+}
+
+.instructions dt { color: var(--red); font-size: 1em; font-weight: bold; text-align: right }
+
+dialog.placard { width: 20em }
+
+.toolbar { position: absolute; right: 1.2em; bottom: 0.5em; display: flex; gap: 0.4em }
+
+.toolbar button {
+  border: 2px solid var(--ink);
+  background: var(--cream);
+  color: var(--ink);
+  font-weight: bold;
+}
+
+.toolbar button:disabled { background: #a99b85; opacity: 1 }

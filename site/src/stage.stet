@@ -1,28 +1,72 @@
-// The canvas that the show is painted on.
+// The canvas that the show is painted on, and the pointer that plays on it.
 import browser
-import ./camera { Camera }
-import ./paint/scene { paint_scene }
+import ./paint/scene { paint_poster, paint_show }
+import ./play
 import ./poster { poster_tower }
-import ./pulse { pulses_at }
-import ./rules/jolt { Beat }
-import ./rules/weighing { weigh }
+import ./rules/geometry { point }
+
+// After a stall the count carries on from where it was, so that no beat comes unannounced.
+const longest_frame_ms = 250.0
+
+// A piece is held this many pixels above a finger, which would otherwise hide it.
+const finger_clearance = 60.0
 
 pub view Stage() {
+  // The pointer that will set the piece down when it's lifted.
+  var pressed: Int? = none
+
+  fn press(event: PointerEvent) {
+    if event.button == 2 { play.turn() }
+    if event.button != 0 or @pressed is not none { return }
+    @pressed = event.id
+    aim(event)
+  }
+
+  fn lift(event: PointerEvent) {
+    if @pressed != event.id { return }
+    @pressed = none
+    play.place()
+    if event.touch { play.stop_aiming() }
+  }
+
   <canvas
+    id="stage"
     class="stage"
-    role="img"
+    class.holding={play.has_piece}
+    role="application"
     aria-label="The stage"
+    tabindex="0"
     on.mount={await animate(element)}
+    on.pointerdown={press(event)}
+    on.pointermove={if @pressed is none or @pressed == event.id { aim(event) }}
+    on.pointerup={lift(event)}
+    on.pointercancel={if @pressed == event.id { @pressed = none }}
+    on.contextmenu={event.prevent_default()}
+    on.keydown={if event.key is " " | "Enter" and not event.repeat { play.place() }}
   ></canvas>
+}
+
+// A button that kept the focus would take the space bar for itself.
+pub fn focus_stage() { Window.focus("stage") }
+
+fn aim(event: PointerEvent) {
+  play.aim(point(event.x, if event.touch { event.y - finger_clearance } else { event.y }))
 }
 
 fn animate(canvas: HTMLCanvasElement) {
   pen = canvas.get_context("2d", alpha: false) else return
   tower = poster_tower()
+  var last_frame = await Window.next_frame()
   loop {
-    _ = await Window.next_frame()
+    now = await Window.next_frame()
     (width, height) = fit_to_screen(canvas)
-    paint_scene(pen, Camera(width, height, 4.6, 5.5), tower, pulses_at(0.0, weigh(tower), Beat {}))
+    play.advance(min(now - last_frame, longest_frame_ms) / 1000.0, width, height)
+    last_frame = now
+    if play.mode == :poster {
+      paint_poster(pen, play.camera, tower)
+    } else {
+      paint_show(pen, play.camera, play.show, play.hand)
+    }
   }
 }
 

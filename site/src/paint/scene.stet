@@ -1,18 +1,54 @@
 // Paints one frame of the stage.
 import browser
 import ./band { paint_band, paint_warnings }
-import ./brush { Brush }
+import ./brush { Brush, cream }
 import ./hall { paint_apron, paint_backdrop }
 import ./pieces { paint_body }
 import ../camera { Camera }
-import ../pulse { Pulse }
+import ../hand { Hand }
+import ../pulse { pulses_at }
 import ../rules/body { Body }
+import ../rules/geometry { Bounds, point }
+import ../rules/jolt { Beat }
+import ../rules/show { Show }
+import ../rules/weighing { weigh }
 
-pub fn paint_scene(pen: CanvasRenderingContext2D, camera: Camera, bodies: [Body], pulses: [Pulse]) {
+pub fn paint_poster(pen: CanvasRenderingContext2D, camera: Camera, tower: [Body]) {
   brush = Brush(pen, camera)
   paint_backdrop(brush, camera.view())
+  paint_band(brush, pulses_at(0.0, weigh(tower), Beat {}))
+  for body in tower { paint_body(brush, body) }
+  paint_apron(brush, camera.view())
+}
+
+pub fn paint_show(pen: CanvasRenderingContext2D, camera: Camera, show: Show, hand: Hand) {
+  brush = Brush(pen, camera)
+  pulses = pulses_at(show.time(), show.loads, show.last_beat)
+  paint_backdrop(brush, camera.view())
   paint_band(brush, pulses)
-  for body in bodies { paint_body(brush, body) }
+  for index, body in show.pile.bodies {
+    lift = if index == show.pile.bodies.size - 1 { hand.descent } else { 0.0 }
+    brush.at(0.0, lift, 0.0, () => paint_body(brush, body))
+  }
+
+  paint_hand(brush, camera.view(), show, hand)
   paint_warnings(brush, pulses)
   paint_apron(brush, camera.view())
+}
+
+// The piece in hand hangs from a rope, above a ghost that shows where it would be set down.
+fn paint_hand(brush: Brush, view: Bounds, show: Show, hand: Hand) {
+  landing = show.landing(hand.hold()) else return
+  var held = show.held(hand.hold()) else return
+  held.move_by(point(0.0, max(landing.position.y + 0.12 - held.position.y, 0.0)), turn: hand.twist)
+  brush.faded(0.3, () => paint_body(brush, landing))
+  brush.pen.set_line_dash([0.06, 0.06])
+  for part in landing.parts {
+    brush.line(cream, 0.02, "M{part.corners.map(corner => "{corner.x} {corner.y}").join(" L")} Z")
+  }
+
+  brush.line("#f7ecd280", 0.015, "M{held.position.x} {landing.bounds.bottom} V{held.position.y}")
+  brush.pen.set_line_dash(List<F64>())
+  brush.rod("#d9c08e", 0.025, "M{held.position.x} {view.top + 1.0} V{held.position.y}")
+  paint_body(brush, held)
 }

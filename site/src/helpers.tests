@@ -1,0 +1,32 @@
+import test_tabs { BrowserTab, TestColor, css, open_tab, wait }
+
+// In this window, while the tower is low, a meter is 100 pixels and the middle drumhead is at
+// (600, 460). The frame rate is low so that a whole show is quick.
+pub fn open_hall() -> BrowserTab {
+  tab = open_tab("/")
+  tab.resize(1200, 705)
+  tab.set_frame_rate(10)
+  wait(300ms)
+  tab
+}
+
+pub fn take_stage() -> BrowserTab {
+  tab = open_hall()
+  tab.click("Take the stage")
+  wait(200ms)
+  tab
+}
+
+pub fn aim_at(tab: BrowserTab, x: F64, y: F64) {
+  tab.point_at(css(".stage"), 600.0 + 100.0 * x, 460.0 - 100.0 * y)
+}
+
+pub fn click_at(tab: BrowserTab, x: F64, y: F64) {
+  aim_at(tab, x, y)
+  tab.pointer_down()
+  tab.pointer_up()
+}
+
+pub fn color_at(tab: BrowserTab, x: F64, y: F64) -> TestColor {
+  tab.color_at(css(".stage"), 600.0 + 100.0 * x, 460.0 - 100.0 * y)
+}

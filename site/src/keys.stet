@@ -1,0 +1,26 @@
+// The keys that work wherever the focus is.
+import ./play
+import ./rules/geometry { Point, point }
+
+table direction_of(key: Str) -> Point? {
+  "ArrowLeft"  => point(-1.0, 0.0)
+  "ArrowRight" => point(1.0, 0.0)
+  "ArrowUp"    => point(0.0, 1.0)
+  "ArrowDown"  => point(0.0, -1.0)
+  else         => none
+}
+
+pub fn press(event: KeyEvent) {
+  if not play.is_running or event.ctrl or event.meta or event.alt { return }
+  match event.key {
+    "r" | "R" => if not event.repeat { play.turn() }
+    "p" | "P" | "Escape" => if not event.repeat { play.pause() }
+    else => play.press_arrow(direction_of(event.key) else return)
+  }
+
+  event.prevent_default()
+}
+
+pub fn release(event: KeyEvent) {
+  if direction_of(event.key) is some(direction) { play.release_arrow(direction) }
+}

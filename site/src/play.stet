@@ -1,0 +1,74 @@
+// The state of the game, and everything that can change it.
+import ./camera { Camera }
+import ./hand { Hand }
+import ./rules/geometry { Point }
+import ./rules/pile { ticks_per_second }
+import ./rules/show { Show }
+
+const lowest_ceiling = 4.6
+const headroom = 2.7
+
+pub type Mode = poster | playing | paused
+
+pub var mode = Mode.poster
+pub var show = Show(0)
+pub var hand = Hand()
+pub var camera = Camera(1.0, 1.0, lowest_ceiling, 1.0)
+var ceiling = lowest_ceiling
+
+// The part of a tick that was left over from the last frame.
+var ticks_owed = 0.0
+
+pub live phase = @show.phase()
+pub live is_running = @mode == :playing and @phase != :over
+pub live has_piece = @mode == :playing and @show.in_hand() is not none
+
+pub fn start() {
+  @show = Show(Random.below(1_000_000))
+  @hand = Hand()
+  @mode = :playing
+}
+
+pub fn pause() {
+  @hand.release_arrows()
+  if @is_running { @mode = :paused }
+}
+
+pub fn resume() {
+  if @mode == :paused { @mode = :playing }
+}
+
+pub fn aim(pixel: Point) { @hand.follow(pixel, @camera) }
+pub fn stop_aiming() { @hand.stop_following() }
+pub fn press_arrow(direction: Point) { @hand.press_arrow(direction) }
+pub fn release_arrow(direction: Point) { @hand.release_arrow(direction) }
+
+pub fn turn() {
+  if @has_piece { @hand.turn() }
+}
+
+pub fn place() {
+  if @mode != :playing { return }
+  landing = @show.landing(@hand.hold()) else return
+  @show.place(@hand.hold())
+  @hand.let_go(landing.position.y, max(landing.bounds.top, F64(@show.height) / 100.0))
+}
+
+// Lets this much time pass, on a stage of this size in pixels.
+pub fn advance(seconds: F64, width: F64, height: F64) {
+  frame_tower(seconds, width, height)
+  if not @is_running { return }
+  @hand.advance(seconds, @camera)
+  @ticks_owed += seconds * F64(ticks_per_second)
+  while @ticks_owed >= 1.0 {
+    @ticks_owed -= 1.0
+    _ = @show.tick()
+  }
+}
+
+// The camera eases back as the tower grows. A wide window keeps room for a placard on each side.
+fn frame_tower(seconds: F64, width: F64, height: F64) {
+  wanted = max(F64(@show.height) / 100.0 + headroom, lowest_ceiling)
+  @ceiling += (wanted - @ceiling) * (1.0 - (-3.0 * seconds).exp())
+  @camera = Camera(width, height, @ceiling, if width > height * 1.25 { 10.5 } else { 5.5 })
+}

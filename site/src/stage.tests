@@ -1,0 +1,69 @@
+import test_tabs { BrowserTab, css, wait }
+import ./helpers { aim_at, click_at, color_at, take_stage }
+
+with test_tabs
+
+// The backdrop is a dark green, and nothing that arrives first is.
+fn has_furniture_at(tab: BrowserTab, x: F64) -> Bool {
+  [0.25, 0.81].any(y => {
+    color = color_at(tab, x, y)
+    color.r > color.g or color.b > 150
+  })
+}
+
+test "a click sets the piece down under the pointer, and the next comes a count later" {
+  tab = take_stage()
+  click_at(tab, -1.5, 3.0)
+  aim_at(tab, 0.0, 3.0)
+  wait(500ms)
+  expect has_furniture_at(tab, -1.4) and not has_furniture_at(tab, 1.4)
+  expect tab.is_disabled("Turn")
+  wait(700ms)
+  expect tab.is_enabled("Turn")
+}
+
+test "the arrows carry the piece, and Space sets it down" {
+  tab = take_stage()
+  tab.key_down("right")
+  wait(700ms)
+  tab.key_up("right")
+  wait(500ms)
+  tab.press("space")
+  wait(500ms)
+  expect has_furniture_at(tab, 1.6) and not has_furniture_at(tab, 0.0)
+}
+
+test "a finger sets the piece down when it's lifted, but not if it's interrupted" {
+  tab = take_stage()
+  tab.finger_down(css(".stage"), 450.0, 200.0)
+  tab.cancel_touch()
+  expect tab.is_enabled("Turn")
+  tab.finger_down(css(".stage"), 450.0, 200.0)
+  tab.finger_move(css(".stage"), 750.0, 200.0)
+
+  // A second finger neither moves the piece nor drops it.
+  tab.finger_down(css(".stage"), 450.0, 200.0, finger: 2)
+  tab.finger_up(finger: 2)
+  expect tab.is_enabled("Turn")
+  tab.finger_up()
+  wait(500ms)
+  expect has_furniture_at(tab, 1.6) and not has_furniture_at(tab, -1.4)
+}
+
+test "turning doesn't set the piece down, and Space still does afterward" {
+  tab = take_stage()
+  aim_at(tab, 0.0, 3.0)
+  tab.right_click(css(".stage"))
+  tab.click("Turn")
+  expect tab.is_enabled("Turn")
+  tab.press("space")
+  expect tab.is_disabled("Turn")
+}
+
+test "Space sets the piece down after a pause" {
+  tab = take_stage()
+  tab.click("Pause")
+  tab.click("Carry on")
+  tab.press("space")
+  expect tab.is_disabled("Turn") and not tab.is_visible("Carry on")
+}
