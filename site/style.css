@@ -89,3 +89,27 @@ dialog.placard { width: 20em }
 }
 
 .toolbar button:disabled { background: #a99b85; opacity: 1 }
+
+/* The pointer goes through these two, so that a piece can be carried behind them. */
+.count, .tally { position: absolute; top: 1.2em; pointer-events: none }
+.count { left: 1.2em; width: 17.5em }
+.tally { right: 1.2em; width: 12.5em }
+
+.dial { display: grid; place-items: center; container-type: inline-size }
+.dial > * { grid-area: 1 / 1 }
+.dial svg { width: 100% }
+.dial span { color: var(--cream); font-size: 32cqw; font-weight: bold; line-height: 1 }
+.face { fill: var(--ink); stroke: var(--brass); stroke-width: 3 }
+.hand { stroke: white; stroke-width: 2.5; stroke-linecap: round }
+.spoke path { stroke: #f7ecd230; stroke-linecap: round }
+.spoke.next path { stroke: #f7ecd250; stroke-width: 9 }
+.spoke.past { opacity: 0.25 }
+.prompt { font-weight: bold }
+
+.placard .height { font-size: 2.4em; font-weight: bold; line-height: 1.1; white-space: nowrap }
+.waiting { display: grid; gap: 0.35em; margin: 0.4em 0 0; padding: 0; list-style: none }
+.waiting li { display: flex; align-items: center; gap: 0.7em; margin: 0; text-align: left }
+.waiting li:first-child { font-weight: bold }
+.waiting canvas { width: 3.3em; border-radius: 3px; background: #1f555d }
+.waiting li:first-child canvas { box-shadow: 0 0 0 2px var(--red) }
+.waiting small { display: block; color: #6b5648; font-size: 0.9em }

@@ -1,8 +1,10 @@
 import icons { Icon }
+import ./dial { Dial }
 import ./keys
 import ./play
 import ./playbill { Interval, Playbill }
 import ./stage { Stage, focus_stage }
+import ./tally { Tally }
 
 // Nobody should lose a tower while they're in another window.
 task pause_when_away {
@@ -15,7 +17,13 @@ task pause_when_away {
 view Page() {
   <main class="hall light" on.keydown={keys.press(event)} on.keyup={keys.release(event)}>
     <Stage/>
-    if play.mode == :poster { <Playbill/> } else { <Toolbar/> }
+    if play.mode == :poster {
+      <Playbill/>
+    } else {
+      <Dial/>
+      <Tally/>
+      <Toolbar/>
+    }
     if play.mode == :paused { <Interval/> }
   </main>
 }

@@ -10,6 +10,8 @@ pub fn open_hall() -> BrowserTab {
   tab
 }
 
+// Random numbers repeat in tests, so a first show always opens with the table, the piano and a
+// trunk.
 pub fn take_stage() -> BrowserTab {
   tab = open_hall()
   tab.click("Take the stage")
@@ -30,3 +32,5 @@ pub fn click_at(tab: BrowserTab, x: F64, y: F64) {
 pub fn color_at(tab: BrowserTab, x: F64, y: F64) -> TestColor {
   tab.color_at(css(".stage"), 600.0 + 100.0 * x, 460.0 - 100.0 * y)
 }
+
+pub fn text_of(tab: BrowserTab, selector: Str) -> Text { tab.texts(css(selector)).join(", ") }

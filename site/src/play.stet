@@ -20,6 +20,7 @@ var ceiling = lowest_ceiling
 var ticks_owed = 0.0
 
 pub live phase = @show.phase()
+pub live count = @show.count()
 pub live is_running = @mode == :playing and @phase != :over
 pub live has_piece = @mode == :playing and @show.in_hand() is not none
 

@@ -15,7 +15,7 @@ fn carry_on() {
 
 pub view Playbill() {
   <section class="placard playbill">
-    <p class="eyebrow">"Tonight, and never twice alike"</p>
+    <p class="eyebrow">"One minute only"</p>
     <h1>"Still Standing " <span>"at Sixty"</span></h1>
     <p>
       "Stack furniture on five drums, which strike every 2nd, 3rd, 4th, 5th and 6th count. "
@@ -30,7 +30,7 @@ pub view Playbill() {
 pub view Interval() {
   <dialog.Dialog class="placard" aria-label="Interval" on.close={carry_on()}>
     <h2>"Interval"</h2>
-    <p>"The band is holding at {play.show.count()}."</p>
+    <p>"The band is holding at {play.count}."</p>
     <button class="primary" autofocus on.click={carry_on()}>"Carry on"</button>
     <Instructions/>
   </dialog.Dialog>
@@ -39,7 +39,7 @@ pub view Interval() {
 view Instructions() {
   <dl class="instructions">
     <dt>"Move"</dt> <dd>"Point, drag or arrows"</dd>
-    <dt>"Turn"</dt> <dd>"Turn, right-click or R"</dd>
+    <dt>"Turn"</dt> <dd>"Button, right-click or R"</dd>
     <dt>"Set down"</dt> <dd>"Click, let go or Space"</dd>
   </dl>
 }

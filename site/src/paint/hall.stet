@@ -50,6 +50,13 @@ fn paint_curtain(brush: Brush, view: Bounds, side: F64) {
   )
 }
 
+pub fn paint_yardstick(brush: Brush, view: Bounds) {
+  for meter in 1..=view.top.to_int_clamped(0, 99) {
+    brush.line("#f7ecd220", 0.015, "M-2.5 {meter} H1.85")
+    brush.write("#f7ecd280", "{meter} m", 2.22, F64(meter), 0.14 + view.top * 0.012)
+  }
+}
+
 // The front of the stage, behind which fallen pieces disappear.
 pub fn paint_apron(brush: Brush, view: Bounds) {
   lip = floor_level - 0.16

@@ -2,7 +2,7 @@
 import browser
 import ./band { paint_band, paint_warnings }
 import ./brush { Brush, cream }
-import ./hall { paint_apron, paint_backdrop }
+import ./hall { paint_apron, paint_backdrop, paint_yardstick }
 import ./pieces { paint_body }
 import ../camera { Camera }
 import ../hand { Hand }
@@ -25,6 +25,7 @@ pub fn paint_show(pen: CanvasRenderingContext2D, camera: Camera, show: Show, han
   brush = Brush(pen, camera)
   pulses = pulses_at(show.time(), show.loads, show.last_beat)
   paint_backdrop(brush, camera.view())
+  paint_yardstick(brush, camera.view())
   paint_band(brush, pulses)
   for index, body in show.pile.bodies {
     lift = if index == show.pile.bodies.size - 1 { hand.descent } else { 0.0 }

@@ -1,0 +1,49 @@
+import test_tabs { css, wait }
+import ./helpers { click_at, color_at, take_stage, text_of }
+
+with test_tabs
+
+test "the dial waits for the first piece, and then shows which drums are next" {
+  tab = take_stage()
+  wait(2s)
+  expect text_of(tab, ".dial span") == "0" and tab.is_visible("Set down a piece to start the count")
+  expect tab.count(css(".spoke circle")) == 30 + 20 + 15 + 12 + 10
+  click_at(tab, 0.0, 3.0)
+  wait(4500ms)
+  expect text_of(tab, ".dial span") == "4" and tab.is_visible("Next: one drum")
+  expect tab.attribute(css(".next circle"), "fill") == "#62b8f0"
+  expect tab.attribute(css(".spoke.next"), "transform") == "rotate(30)"
+}
+
+test "a drum's lamps fill as its beat comes, and go out when it strikes" {
+  tab = take_stage()
+  click_at(tab, 0.0, 3.0)
+  lamps = [1.65, 1.79, 1.93, 2.07, 2.21, 2.35]
+  wait(3600ms)
+  expect lamps.count(x => color_at(tab, x, -0.185).r > 200) == 4
+  wait(3s)
+  expect lamps.count(x => color_at(tab, x, -0.185).r > 200) == 1
+}
+
+test "a pause holds the count" {
+  tab = take_stage()
+  click_at(tab, 0.0, 3.0)
+  wait(2500ms)
+  tab.press("escape")
+  wait(3s)
+  expect tab.is_visible("The band is holding at 2.")
+  tab.press("escape")
+  wait(1s)
+  expect text_of(tab, ".dial span") == "3"
+}
+
+test "no beats go by while the tab is hidden" {
+  tab = take_stage()
+  click_at(tab, 0.0, 3.0)
+  wait(1300ms)
+  tab.hide()
+  wait(30s)
+  tab.show()
+  wait(200ms)
+  expect text_of(tab, ".dial span") == "1"
+}

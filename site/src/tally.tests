@@ -1,0 +1,30 @@
+import test_tabs { wait }
+import ./helpers { click_at, take_stage, text_of }
+
+with test_tabs
+
+test "the tally follows each piece: what's to come, the height, and each drum's load" {
+  tab = take_stage()
+  expect text_of(tab, ".to-come") == "13 pieces to go" and text_of(tab, ".height") == "0.00 m"
+  expect text_of(tab, ".waiting li") == "table 28 kg, piano 110 kg, trunk 90 kg"
+  click_at(tab, 0.0, 3.0)
+  wait(1200ms)
+
+  // The piano goes on its side, on the table, and the trunk goes underneath.
+  tab.press("r")
+  click_at(tab, 0.0, 3.0)
+  wait(1100ms)
+  click_at(tab, 0.0, 0.1)
+  wait(600ms)
+  expect text_of(tab, ".to-come") == "10 pieces to go"
+  expect text_of(tab, ".height") == "2.29 m"
+  expect text_of(tab, ".loads li")
+    == "Drum 2: 0 kg, Drum 3: 69 kg, Drum 4: 90 kg, Drum 5: 69 kg, Drum 6: 0 kg"
+}
+
+test "a double click sets down only one piece" {
+  tab = take_stage()
+  click_at(tab, 0.0, 3.0)
+  click_at(tab, 0.0, 3.0)
+  expect text_of(tab, ".to-come") == "12 pieces to go"
+}
