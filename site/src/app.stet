@@ -1,10 +1,13 @@
-import icons { Icon }
 import ./dial { Dial }
 import ./keys
 import ./play
 import ./playbill { Interval, Playbill }
-import ./stage { Stage, focus_stage }
+import ./speaker { Speaker, WebAudio }
+import ./stage { Stage }
 import ./tally { Tally }
+import ./toolbar { Toolbar }
+
+with Speaker = WebAudio {}
 
 // Nobody should lose a tower while they're in another window.
 task pause_when_away {
@@ -22,25 +25,8 @@ view Page() {
     } else {
       <Dial/>
       <Tally/>
-      <Toolbar/>
     }
+    <Toolbar/>
     if play.mode == :paused { <Interval/> }
   </main>
-}
-
-view Toolbar() {
-  <div class="toolbar">
-    <button
-      disabled={not play.has_piece}
-      on.click={
-        play.turn()
-        focus_stage()
-      }
-    >
-      <Icon name={icons.rotate_cw}/>"Turn"
-    </button>
-    <button disabled={not play.is_running} on.click={play.pause()}>
-      <Icon name={icons.pause}/>"Pause"
-    </button>
-  </div>
 }

@@ -3,7 +3,10 @@ import ./camera { Camera }
 import ./hand { Hand }
 import ./rules/geometry { Point }
 import ./rules/pile { ticks_per_second }
-import ./rules/show { Show }
+import ./rules/show { Cue, Show, wind_up_ticks }
+import ./saved
+import ./speaker { Speaker }
+import ./voices { notes_for }
 
 const lowest_ceiling = 4.6
 const headroom = 2.7
@@ -21,10 +24,12 @@ var ticks_owed = 0.0
 
 pub live phase = @show.phase()
 pub live count = @show.count()
-pub live is_running = @mode == :playing and @phase != :over
+pub live is_under_way = @mode != :poster and @phase != :over
+pub live is_running = @is_under_way and @mode == :playing
 pub live has_piece = @mode == :playing and @show.in_hand() is not none
 
 pub fn start() {
+  Speaker.switch_on()
   @show = Show(Random.below(1_000_000))
   @hand = Hand()
   @mode = :playing
@@ -52,6 +57,7 @@ pub fn place() {
   if @mode != :playing { return }
   landing = @show.landing(@hand.hold()) else return
   @show.place(@hand.hold())
+  sound(:knock(landing.kind))
   @hand.let_go(landing.position.y, max(landing.bounds.top, F64(@show.height) / 100.0))
 }
 
@@ -63,8 +69,13 @@ pub fn advance(seconds: F64, width: F64, height: F64) {
   @ticks_owed += seconds * F64(ticks_per_second)
   while @ticks_owed >= 1.0 {
     @ticks_owed -= 1.0
-    _ = @show.tick()
+    for cue in @show.tick() { sound(cue) }
   }
+}
+
+fn sound(cue: Cue) {
+  if saved.is_muted { return }
+  for note in notes_for(cue, F64(wind_up_ticks) / F64(ticks_per_second)) { Speaker.play(note) }
 }
 
 // The camera eases back as the tower grows. A wide window keeps room for a placard on each side.

@@ -1,7 +1,7 @@
 // What a beat does to the furniture.
 import ./body { Body, Motion }
 import ./contacts { Contact }
-import ./drums { Drum, Kilograms, drum_width, last_count }
+import ./drums { Drum, Kilograms, drum_width, last_count, striking_on }
 import ./solver { solve }
 import ./stacks { has_no_mark, spread, stands_apart }
 
@@ -16,6 +16,8 @@ const finale_leap = 2.2
 
 // A count, and the loads that were on the drums when it came.
 pub data Beat { count: Int = 0, loads: [Kilograms; 5] = [0; 5] }
+
+pub fn Beat.drums(self) -> List<Drum> { striking_on(@count) }
 
 pub fn Beat.is_silent(self) -> Bool { not Drum.all.any(drum => drum.strikes_on(@count)) }
 

@@ -1,0 +1,82 @@
+// Plays notes through the browser's Web Audio.
+import browser
+import random
+import ./voices { Note }
+
+pub port Speaker {
+  // A browser allows sound only after a click or a key press, so call this from one.
+  switch_on()
+  play(note: Note)
+}
+
+data Output { context: AudioContext, mixer: AudioNode, noise: AudioBuffer }
+
+var output: Output? = none
+
+pub data WebAudio {}
+
+pub WebAudio is Speaker {
+  fn switch_on(self) { open_output() }
+  fn play(self, note: Note) { sound(note) }
+}
+
+fn open_output() {
+  if @output is not none or not window.supports("AudioContext") { return }
+  context = AudioContext()
+
+  // The compressor keeps five drums at once from clipping.
+  mixer = context.create_dynamics_compressor()
+  mixer.connect(context.destination)
+  @output = Output { context, mixer, noise: white_noise(context) }
+}
+
+fn white_noise(context: AudioContext) -> AudioBuffer {
+  var generator = random.new(60)
+  samples = List.filled_by(48000, _ => F32(generator.float() * 2.0 - 1.0))
+  buffer = context.create_buffer(1, samples.size, context.sample_rate)
+  buffer.copy_to_channel(Float32Array(samples), 0)
+  buffer
+}
+
+fn sound(note: Note) {
+  Output { context, mixer, noise } = @output else return
+  start = context.current_time + note.delay
+  end = start + note.attack + note.decay
+  muffler = BiquadFilterNode(context, type: :lowpass, frequency: note.brightness)
+  envelope = GainNode(context, gain: 0)
+  panner = StereoPannerNode(context, pan: note.pan)
+  envelope.gain.set_value_at_time(0, start)
+  envelope.gain.linear_ramp_to_value_at_time(note.volume, start + note.attack)
+  envelope.gain.exponential_ramp_to_value_at_time(0.001, end)
+  muffler.connect(envelope)
+  envelope.connect(panner)
+  panner.connect(mixer)
+  (source, pitch) = match note.source {
+    :tone => tone_into(context, muffler)
+    :noise => noise_into(context, noise, muffler)
+  }
+
+  pitch.set_value_at_time(note.pitch, start)
+  pitch.exponential_ramp_to_value_at_time(note.pitch * note.bend, end)
+  source.start(start)
+  source.stop(end)
+}
+
+// These two return the source to start, and the control for its pitch.
+fn tone_into(context: AudioContext, next: AudioNode) -> (AudioScheduledSourceNode, AudioParam) {
+  oscillator = OscillatorNode(context, type: :triangle)
+  oscillator.connect(next)
+  (oscillator, oscillator.frequency)
+}
+
+fn noise_into(
+  context: AudioContext,
+  noise: AudioBuffer,
+  next: AudioNode,
+) -> (AudioScheduledSourceNode, AudioParam) {
+  hiss = AudioBufferSourceNode(context, buffer: noise, loop_value: true)
+  band = BiquadFilterNode(context, type: :bandpass)
+  hiss.connect(band)
+  band.connect(next)
+  (hiss, band.frequency)
+}
