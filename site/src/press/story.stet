@@ -1,0 +1,76 @@
+// What the newspaper says about a show. Heights are in centimeters.
+import ../rules/drums { Drum }
+import ../rules/furniture { Furniture }
+import ../rules/show { Show }
+import ../words { meters }
+
+// What the reporter saw at the flash.
+pub data Facts {
+  height: Int,
+  aloft: Int,
+  lost: Int,
+  topmost: Furniture?,
+  most_laden: Drum,
+  heaviest_load: Int,
+  // This picks among headlines that would all be true.
+  whim: Int,
+}
+
+pub fn Facts.new(show: Show) -> Facts {
+  var aloft = show.pile.bodies.filter(body => body.position.y > 0.0)
+  aloft.sort_with((a, b) => a.bounds.top < b.bounds.top)
+  most_laden = Drum.all.max_by(drum => show.loads[Int(drum)]) else panic("there are five drums")
+  Facts {
+    height: show.height_at_sixty,
+    aloft: aloft.size,
+    lost: show.pile.bodies.size - aloft.size,
+    topmost: aloft.last()?.kind,
+    most_laden,
+    heaviest_load: show.loads[Int(most_laden)],
+    whim: show.seed,
+  }
+}
+
+pub fn Facts.headline(self) -> Text {
+  piece = @topmost?.label else return "Band plays to bare stage"
+  choices: List<Text> = if @height >= 800 {
+    ["{piece} nears the moon", "Pilots warned of {piece}", "Roof fears for its life"]
+  } else if @lost >= 4 {
+    ["It's raining furniture", "Orchestra demands helmets", "{piece} survives ordeal"]
+  } else if @height >= 400 {
+    ["{piece} takes flight", "Household leaves Earth", "Gravity takes night off"]
+  } else {
+    ["Local {piece} hops", "One small step for {piece}", "Modest heap goes up"]
+  }
+
+  choices[@whim.floor_mod(choices.size)]
+}
+
+pub fn Facts.summary(self) -> Text {
+  if @aloft == 0 { return "Five drums strike as one, and nothing goes up" }
+  "{meters(@height)} of furniture leaves the ground as five drums strike as one"
+}
+
+pub fn Facts.paragraphs(self) -> List<Text> {
+  [
+    "On the stroke of sixty last night, witnesses counted {@aloft.with_noun("piece", "pieces")} of furniture in the air.",
+    if @lost == 0 {
+      "Nothing had fallen on the orchestra, who were said to be suspicious."
+    } else {
+      "The orchestra pit had already taken delivery of {@lost}."
+    },
+    if @heaviest_load == 0 {
+      "“Never sounded better,” said the band."
+    } else {
+      "Drummer No. {@most_laden.period} played on under {@heaviest_load} kg. “I could hardly hear myself,” he said."
+    },
+  ]
+}
+
+// How the landing went.
+pub fn verdict(before: Int, after: Int) -> Str {
+  if after == 0 { return "Not a stick left." }
+  if after > before + 5 { return "It landed taller!" }
+  if after >= before - 5 { return "It stuck the landing." }
+  if after * 2 > before { "Most of it held." } else { "It was lovely while it lasted." }
+}
