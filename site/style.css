@@ -113,3 +113,43 @@ dialog.placard { width: 20em }
 .waiting canvas { width: 3.3em; border-radius: 3px; background: #1f555d }
 .waiting li:first-child canvas { box-shadow: 0 0 0 2px var(--red) }
 .waiting small { display: block; color: #6b5648; font-size: 0.9em }
+
+/* The paper spins in over the frozen stage, and then moves aside to let the tower land. */
+.newspaper {
+  position: absolute;
+  top: 48%;
+  left: 50%;
+  width: min(69vh, 92vw);
+  translate: -50% -50%;
+  rotate: -2deg;
+  box-shadow: 0 12px 40px #000b, 0 0 0 150vmax #000a;
+  pointer-events: none;
+  animation: spin-in 0.6s 0.8s ease-out backwards;
+  transition: all 0.35s ease-out;
+}
+
+.newspaper.aside {
+  top: 42%;
+  left: 16.5vw;
+  width: min(56vh, 29vw);
+  rotate: -3deg;
+  box-shadow: 0 12px 40px #000b, 0 0 0 150vmax #0000;
+}
+
+:is(.falling, .over) .count { visibility: hidden }
+
+.flash {
+  position: absolute;
+  inset: 0;
+  background: white;
+  opacity: 0;
+  pointer-events: none;
+  animation: flash 0.7s ease-out;
+}
+
+@keyframes flash { from { opacity: 1 } }
+@keyframes spin-in { from { scale: 0.3; rotate: -360deg; opacity: 0 } }
+
+@media (prefers-reduced-motion: reduce) {
+  .flash, .newspaper { animation: none; transition: none }
+}

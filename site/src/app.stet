@@ -1,5 +1,6 @@
 import ./dial { Dial }
 import ./keys
+import ./newspaper { Newspaper }
 import ./play
 import ./playbill { Interval, Playbill }
 import ./speaker { Speaker, WebAudio }
@@ -18,7 +19,7 @@ task pause_when_away {
 }
 
 view Page() {
-  <main class="hall light" on.keydown={keys.press(event)} on.keyup={keys.release(event)}>
+  <main class="hall light {play.mode.name} {play.phase.name}" on.keydown={keys.press(event)} on.keyup={keys.release(event)}>
     <Stage/>
     if play.mode == :poster {
       <Playbill/>
@@ -26,6 +27,7 @@ view Page() {
       <Dial/>
       <Tally/>
     }
+    if play.phase is :frozen | :falling | :over { <Newspaper/> }
     <Toolbar/>
     if play.mode == :paused { <Interval/> }
   </main>

@@ -34,3 +34,12 @@ pub fn color_at(tab: BrowserTab, x: F64, y: F64) -> TestColor {
 }
 
 pub fn text_of(tab: BrowserTab, selector: Str) -> Text { tab.texts(css(selector)).join(", ") }
+
+// Stands the piano on the table, which makes a tower of 2.00 m, and waits for the flash.
+pub fn build_until_flash(tab: BrowserTab) {
+  click_at(tab, 0.0, 3.0)
+  wait(1200ms)
+  click_at(tab, 0.0, 3.0)
+  tab.set_frame_rate(4)
+  wait(60s)
+}

@@ -17,6 +17,17 @@ pub fn paint_body(brush: Brush, body: Body) {
   })
 }
 
+// The body's solid shape, as a path.
+pub fn outline_of(body: Body) -> Text {
+  var path = ""
+  for part in body.parts {
+    corners = part.corners.map(corner => "{corner.x} {corner.y}")
+    path.add("M{corners.join(" L")} Z")
+  }
+
+  path
+}
+
 pub fn paint_upright(brush: Brush, kind: Furniture) {
   match kind {
     :chair => paint_chair(brush)

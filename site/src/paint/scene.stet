@@ -3,7 +3,7 @@ import browser
 import ./band { paint_band, paint_warnings }
 import ./brush { Brush, cream }
 import ./hall { paint_apron, paint_backdrop, paint_yardstick }
-import ./pieces { paint_body }
+import ./pieces { outline_of, paint_body }
 import ../camera { Camera }
 import ../hand { Hand }
 import ../pulse { pulses_at }
@@ -44,10 +44,7 @@ fn paint_hand(brush: Brush, view: Bounds, show: Show, hand: Hand) {
   held.move_by(point(0.0, max(landing.position.y + 0.12 - held.position.y, 0.0)), turn: hand.twist)
   brush.faded(0.3, () => paint_body(brush, landing))
   brush.pen.set_line_dash([0.06, 0.06])
-  for part in landing.parts {
-    brush.line(cream, 0.02, "M{part.corners.map(corner => "{corner.x} {corner.y}").join(" L")} Z")
-  }
-
+  brush.line(cream, 0.02, outline_of(landing))
   brush.line("#f7ecd280", 0.015, "M{held.position.x} {landing.bounds.bottom} V{held.position.y}")
   brush.pen.set_line_dash(List<F64>())
   brush.rod("#d9c08e", 0.025, "M{held.position.x} {view.top + 1.0} V{held.position.y}")

@@ -62,7 +62,7 @@ pub fn Facts.paragraphs(self) -> List<Text> {
     if @heaviest_load == 0 {
       "“Never sounded better,” said the band."
     } else {
-      "Drummer No. {@most_laden.period} played on under {@heaviest_load} kg. “I could hardly hear myself,” he said."
+      "Drummer No. {@most_laden.period} played on under {@heaviest_load} kilos. “I could hardly hear myself,” he said."
     },
   ]
 }
