@@ -114,6 +114,10 @@ dialog.placard { width: 20em }
 .waiting li:first-child canvas { box-shadow: 0 0 0 2px var(--red) }
 .waiting small { display: block; color: #6b5648; font-size: 0.9em }
 
+.result { position: absolute; top: 42%; right: 3em; width: 16em; translate: 0 -50% }
+.result .height { font-size: 3.6em }
+.result .verdict { font-size: 1.15em; font-style: italic }
+
 /* The paper spins in over the frozen stage, and then moves aside to let the tower land. */
 .newspaper {
   position: absolute;
@@ -136,7 +140,7 @@ dialog.placard { width: 20em }
   box-shadow: 0 12px 40px #000b, 0 0 0 150vmax #0000;
 }
 
-:is(.falling, .over) .count { visibility: hidden }
+.falling .count { visibility: hidden }
 
 .flash {
   position: absolute;

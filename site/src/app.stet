@@ -3,6 +3,7 @@ import ./keys
 import ./newspaper { Newspaper }
 import ./play
 import ./playbill { Interval, Playbill }
+import ./result { Result }
 import ./speaker { Speaker, WebAudio }
 import ./stage { Stage }
 import ./tally { Tally }
@@ -19,10 +20,16 @@ task pause_when_away {
 }
 
 view Page() {
-  <main class="hall light {play.mode.name} {play.phase.name}" on.keydown={keys.press(event)} on.keyup={keys.release(event)}>
+  <main
+    class="hall light {play.mode.name} {play.phase.name}"
+    on.keydown={keys.press(event)}
+    on.keyup={keys.release(event)}
+  >
     <Stage/>
     if play.mode == :poster {
       <Playbill/>
+    } else if play.phase == :over {
+      <Result/>
     } else {
       <Dial/>
       <Tally/>

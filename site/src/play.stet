@@ -16,6 +16,7 @@ pub type Mode = poster | playing | paused
 pub var mode = Mode.poster
 pub var show = Show(0)
 pub var hand = Hand()
+pub var is_new_best = false
 pub var camera = Camera(1.0, 1.0, lowest_ceiling, 1.0)
 var ceiling = lowest_ceiling
 
@@ -69,7 +70,10 @@ pub fn advance(seconds: F64, width: F64, height: F64) {
   @ticks_owed += seconds * F64(ticks_per_second)
   while @ticks_owed >= 1.0 {
     @ticks_owed -= 1.0
-    for cue in @show.tick() { sound(cue) }
+    for cue in @show.tick() {
+      sound(cue)
+      if cue is :curtain { @is_new_best = saved.note_score(@show.height) }
+    }
   }
 }
 

@@ -1,7 +1,9 @@
 // The cards that explain the game: one before the show, and one while it's paused.
 import widgets/dialog
 import ./play
+import ./saved
 import ./stage { focus_stage }
+import ./words { meters }
 
 pub fn raise_curtain() {
   play.start()
@@ -24,6 +26,7 @@ pub view Playbill() {
     <p><strong>"On sixty all five strike. You score the height that's still standing."</strong></p>
     <button class="primary" autofocus on.click={raise_curtain()}>"Take the stage"</button>
     <Instructions/>
+    if saved.best > 0 { <p>"House record: {meters(saved.best)}"</p> }
   </section>
 }
 
@@ -32,6 +35,7 @@ pub view Interval() {
     <h2>"Interval"</h2>
     <p>"The band is holding at {play.count}."</p>
     <button class="primary" autofocus on.click={carry_on()}>"Carry on"</button>
+    <button on.click={raise_curtain()}>"Start over"</button>
     <Instructions/>
   </dialog.Dialog>
 }

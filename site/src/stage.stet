@@ -4,6 +4,7 @@ import ./paint/scene { paint_poster, paint_show }
 import ./play
 import ./poster { poster_tower }
 import ./rules/geometry { point }
+import ./saved
 
 // After a stall the count carries on from where it was, so that no beat comes unannounced.
 const longest_frame_ms = 250.0
@@ -65,7 +66,7 @@ fn animate(canvas: HTMLCanvasElement) {
     if play.mode == :poster {
       paint_poster(pen, play.camera, tower)
     } else {
-      paint_show(pen, play.camera, play.show, play.hand)
+      paint_show(pen, play.camera, play.show, play.hand, saved.best)
     }
   }
 }

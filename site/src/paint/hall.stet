@@ -50,10 +50,18 @@ fn paint_curtain(brush: Brush, view: Bounds, side: F64) {
   )
 }
 
-pub fn paint_yardstick(brush: Brush, view: Bounds) {
+// The record is in meters, and is 0 if there isn't one.
+pub fn paint_yardstick(brush: Brush, view: Bounds, record: F64) {
+  // The lettering grows as the camera pulls back, so that it can still be read.
+  size = 0.14 + view.top * 0.012
+  if record > 0.0 {
+    brush.line(brass, 0.03, "M-2.5 {record} H1.85")
+    brush.write(brass, "record", -2.5 + size * 1.5, record + size * 0.7, size)
+  }
+
   for meter in 1..=view.top.to_int_clamped(0, 99) {
     brush.line("#f7ecd220", 0.015, "M-2.5 {meter} H1.85")
-    brush.write("#f7ecd280", "{meter} m", 2.22, F64(meter), 0.14 + view.top * 0.012)
+    brush.write("#f7ecd280", "{meter} m", 2.22, F64(meter), size)
   }
 }
 

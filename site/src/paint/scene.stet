@@ -21,11 +21,17 @@ pub fn paint_poster(pen: CanvasRenderingContext2D, camera: Camera, tower: [Body]
   paint_apron(brush, camera.view())
 }
 
-pub fn paint_show(pen: CanvasRenderingContext2D, camera: Camera, show: Show, hand: Hand) {
+pub fn paint_show(
+  pen: CanvasRenderingContext2D,
+  camera: Camera,
+  show: Show,
+  hand: Hand,
+  best: Int,
+) {
   brush = Brush(pen, camera)
   pulses = pulses_at(show.time(), show.loads, show.last_beat)
   paint_backdrop(brush, camera.view())
-  paint_yardstick(brush, camera.view())
+  paint_yardstick(brush, camera.view(), F64(best) / 100.0)
   paint_band(brush, pulses)
   for index, body in show.pile.bodies {
     lift = if index == show.pile.bodies.size - 1 { hand.descent } else { 0.0 }

@@ -115,6 +115,11 @@ pub fn print_stop_press(pen: CanvasRenderingContext2D, show: Show) {
   news = if has_landed { meters(show.height) } else { "STILL UP" }
   pen.fill_text(news, column_middle, top + 108.0, max_width: box_measure)
   pen.font = "italic 24px {serif}"
-  comment = if has_landed { verdict(show.height_at_sixty, show.height) } else { "Experts expect it to come down." }
+  comment = if has_landed {
+    verdict(show.height_at_sixty, show.height)
+  } else {
+    "Experts expect it to come down."
+  }
+
   _ = print_wrapped(pen, comment, column_middle, top + 148.0, box_measure)
 }

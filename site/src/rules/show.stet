@@ -126,7 +126,7 @@ pub fn Show.tick(edit self) -> List<Cue> {
   if phase is :building { cues.append(@keep_time()) }
   if @ticks == flash_tick { cues.push(:flash) }
   if phase is :falling and (@pile.is_still() or @ticks >= last_tick) {
-    @height = standing_height(@pile.bodies)
+    @read_gauges()
     @is_over = true
     cues.push(:curtain)
   }
@@ -140,10 +140,7 @@ fn Show.keep_time(edit self) -> List<Cue> {
 
   // The gauges hold steady just after a beat, while the furniture is in the air.
   is_hopping = into_count > 0 and into_count < hop_ticks and not @last_beat.is_silent()
-  if into_count % 12 == 0 and (not is_hopping or @pile.is_still()) {
-    @loads = weigh(@pile.bodies)
-    @height = standing_height(@pile.bodies)
-  }
+  if into_count % 12 == 0 and (not is_hopping or @pile.is_still()) { @read_gauges() }
 
   if into_count == ticks_per_count - wind_up_ticks {
     return [:wind_up(Beat { count: @count() + 1, loads: @loads })]
@@ -154,6 +151,11 @@ fn Show.keep_time(edit self) -> List<Cue> {
   @last_beat = Beat { count: @count(), loads: @loads }
   @pile.jolt(@last_beat)
   [:beat(@last_beat)]
+}
+
+fn Show.read_gauges(edit self) {
+  @loads = weigh(@pile.bodies)
+  @height = standing_height(@pile.bodies)
 }
 
 // Steps the pile, and reports the pieces that stopped suddenly or reached the orchestra pit.

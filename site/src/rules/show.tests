@@ -87,3 +87,15 @@ test "however it's built, the tower is off the drums in the flash, and stays put
   _ = run_until(edit show, thaw_tick)
   expect show.pile == photographed
 }
+
+test "the score and the loads are measured after the landing" {
+  var show = Show { ..show_of([:dining_table, :ladder, :clock]), ticks: 58 * 240 + 1 }
+  for x in [1.5, 2.3, 2.45] {
+    show.place(above(x))
+    show.arrival_tick = 0
+  }
+
+  _ = run_until(edit show, last_tick)
+  expect show.height_at_sixty == 85 + 200 + 172
+  expect show.height == 85 and show.loads.sum(load => Int(load)) == 28
+}

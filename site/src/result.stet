@@ -1,0 +1,33 @@
+// The score, once the tower has come down.
+import browser
+import ./play
+import ./playbill { raise_curtain }
+import ./press/story { verdict }
+import ./saved
+import ./words { meters }
+
+pub view Result() {
+  <section class="placard result">
+    <div role="status">
+      <p class="eyebrow">"Still standing"</p>
+      <p class="height">{meters(play.show.height)}</p>
+      <p class="verdict">{verdict(play.show.height_at_sixty, play.show.height)}</p>
+    </div>
+    <div>
+      <p>"Before the leap: {meters(play.show.height_at_sixty)}"</p>
+      if play.is_new_best {
+        <p class="eyebrow">"A new house record!"</p>
+      } else if saved.best > 0 {
+        <p>"House record: {meters(saved.best)}"</p>
+      }
+    </div>
+    <button class="primary" autofocus on.click={raise_curtain()}>"Encore"</button>
+    <button on.click={await save_front_page()}>"Save the front page"</button>
+  </section>
+}
+
+fn save_front_page() {
+  sheet = document.element("canvas.newspaper")
+  picture = await sheet.blob("image/png") else return
+  Files.download(File([picture], "still-standing-at-sixty.png"))
+}

@@ -1,0 +1,53 @@
+import test_tabs { css, wait }
+import ./helpers { build_until_flash, color_at, open_hall, take_stage, text_of }
+
+with test_tabs
+
+test "a first show sets the record, its paper can be saved, and an encore starts afresh" {
+  set_time_limit(4m)
+  tab = take_stage()
+  build_until_flash(tab)
+  wait(9s)
+  expect text_of(tab, ".result .height") == "2.00 m" and tab.is_visible("It stuck the landing.")
+  expect tab.is_visible("A new house record!")
+  tab.click("Save the front page")
+  wait(1s)
+  expect tab.downloads().map(file => file.name) == ["still-standing-at-sixty.png"]
+  tab.click("Encore")
+  wait(2s)
+  expect text_of(tab, ".dial span") == "0" and tab.is_visible("13 pieces to go")
+  expect tab.count(css(".newspaper")) == 0
+
+  // The record is a brass line on the backdrop.
+  expect color_at(tab, -1.5, 2.0).r > 200 and color_at(tab, -1.5, 1.9).r < 100
+  tab.reload()
+  expect tab.is_visible("House record: 2.00 m")
+}
+
+test "a lower tower leaves the record as it was" {
+  set_time_limit(4m)
+  tab = take_stage()
+  tab.store(:local, "best", "745")
+  build_until_flash(tab)
+  wait(9s)
+  expect tab.is_visible("House record: 7.45 m") and not tab.is_visible("A new house record!")
+  expect tab.stored(:local, "best") == "745"
+}
+
+test "a record that can't be read is ignored" {
+  tab = open_hall()
+  tab.store(:local, "best", "tall")
+  tab.reload()
+  expect tab.is_visible("Take the stage") and not tab.screen().contains("House record")
+}
+
+test "a show can be started over from the pause" {
+  tab = take_stage()
+  tab.press("space")
+  wait(1500ms)
+  tab.press("p")
+  tab.click("Start over")
+  expect text_of(tab, ".dial span") == "0" and tab.is_visible("13 pieces to go")
+  tab.press("space")
+  expect tab.is_visible("12 pieces to go")
+}
