@@ -88,6 +88,7 @@ dialog.placard { width: 20em }
   font-weight: bold;
 }
 
+.toolbar button[aria-pressed="true"] { background: var(--brass) }
 .toolbar button:disabled { background: #a99b85; opacity: 1 }
 
 /* The pointer goes through these two, so that a piece can be carried behind them. */

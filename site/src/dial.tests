@@ -47,3 +47,16 @@ test "no beats go by while the tab is hidden" {
   wait(200ms)
   expect text_of(tab, ".dial span") == "1"
 }
+
+test "a hurried band plays three counts a second, and slows down for the ending" {
+  set_time_limit(4m)
+  tab = take_stage()
+  expect tab.is_disabled("Hurry")
+  click_at(tab, 0.0, 3.0)
+  tab.click("Hurry")
+  wait(1200ms)
+  expect text_of(tab, ".dial span") == "3"
+  tab.set_frame_rate(5)
+  wait(19200ms)
+  expect text_of(tab, ".dial span") == "58" and tab.is_disabled("Hurry")
+}

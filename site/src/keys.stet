@@ -14,6 +14,7 @@ pub fn press(event: KeyEvent) {
   if not play.is_running or event.ctrl or event.meta or event.alt { return }
   match event.key {
     "r" | "R" => if not event.repeat { play.turn() }
+    "h" | "H" => if not event.repeat { play.toggle_hurry() }
     "p" | "P" | "Escape" => if not event.repeat { play.pause() }
     else => play.press_arrow(direction_of(event.key) else return)
   }

@@ -11,11 +11,16 @@ import ./voices { notes_for }
 const lowest_ceiling = 4.6
 const headroom = 2.7
 
+// A hurried band plays this many times as fast, but always takes the last three counts slowly.
+const hurried_tempo = 3.0
+const last_hurried_count = 56
+
 pub type Mode = poster | playing | paused
 
 pub var mode = Mode.poster
 pub var show = Show(0)
 pub var hand = Hand()
+var wants_hurry = false
 pub var is_new_best = false
 pub var camera = Camera(1.0, 1.0, lowest_ceiling, 1.0)
 var ceiling = lowest_ceiling
@@ -28,11 +33,15 @@ pub live count = @show.count()
 pub live is_under_way = @mode != :poster and @phase != :over
 pub live is_running = @is_under_way and @mode == :playing
 pub live has_piece = @mode == :playing and @show.in_hand() is not none
+pub live can_hurry = @phase == :building and @count <= last_hurried_count
+pub live is_hurried = @wants_hurry and @can_hurry
+live tick_rate = F64(ticks_per_second) * (if @is_hurried { hurried_tempo } else { 1.0 })
 
 pub fn start() {
   Speaker.switch_on()
   @show = Show(Random.below(1_000_000))
   @hand = Hand()
+  @wants_hurry = false
   @mode = :playing
 }
 
@@ -43,6 +52,10 @@ pub fn pause() {
 
 pub fn resume() {
   if @mode == :paused { @mode = :playing }
+}
+
+pub fn toggle_hurry() {
+  if @can_hurry { @wants_hurry = not @wants_hurry }
 }
 
 pub fn aim(pixel: Point) { @hand.follow(pixel, @camera) }
@@ -67,7 +80,7 @@ pub fn advance(seconds: F64, width: F64, height: F64) {
   frame_tower(seconds, width, height)
   if not @is_running { return }
   @hand.advance(seconds, @camera)
-  @ticks_owed += seconds * F64(ticks_per_second)
+  @ticks_owed += seconds * @tick_rate
   while @ticks_owed >= 1.0 {
     @ticks_owed -= 1.0
     for cue in @show.tick() {
@@ -79,7 +92,7 @@ pub fn advance(seconds: F64, width: F64, height: F64) {
 
 fn sound(cue: Cue) {
   if saved.is_muted { return }
-  for note in notes_for(cue, F64(wind_up_ticks) / F64(ticks_per_second)) { Speaker.play(note) }
+  for note in notes_for(cue, F64(wind_up_ticks) / @tick_rate) { Speaker.play(note) }
 }
 
 // The camera eases back as the tower grows. A wide window keeps room for a placard on each side.

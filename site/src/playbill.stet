@@ -43,7 +43,8 @@ pub view Interval() {
 view Instructions() {
   <dl class="instructions">
     <dt>"Move"</dt> <dd>"Point, drag or arrows"</dd>
-    <dt>"Turn"</dt> <dd>"Button, right-click or R"</dd>
+    <dt>"Turn"</dt> <dd>"Right-click or R"</dd>
     <dt>"Set down"</dt> <dd>"Click, let go or Space"</dd>
+    <dt>"Hurry, pause"</dt> <dd>"H, P"</dd>
   </dl>
 }
