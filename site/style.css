@@ -20,7 +20,7 @@
   background: var(--ink);
   color: var(--cream);
   user-select: none;
-  font-size: clamp(10px, min(1.33vw, 2.6vh), 24px);
+  font-size: clamp(10px, min(1.33vw, 3.1vh), 24px);
 }
 
 .stage {
@@ -55,6 +55,9 @@
 .placard h2 { font-size: 2em; font-weight: bold }
 .placard button { height: auto; padding: 0.5em 1em; font-size: 1.1em; font-weight: bold }
 
+.placard button:not(.primary) { border: 1px solid var(--ink); background: none }
+.placard button:not(.primary):hover { background: var(--brass) }
+
 .placard .eyebrow {
   color: var(--red);
   font-size: 0.76em;
@@ -78,13 +81,16 @@
 .instructions dt { color: var(--red); font-size: 1em; font-weight: bold; text-align: right }
 
 dialog.placard { width: 20em }
+dialog.placard > * { margin: 0 }
 
 .toolbar { position: absolute; right: 1.2em; bottom: 0.5em; display: flex; gap: 0.4em }
 
 .toolbar button {
+  padding-inline: 0.6em;
   border: 2px solid var(--ink);
   background: var(--cream);
   color: var(--ink);
+  font-size: 0.9em;
   font-weight: bold;
 }
 
@@ -157,4 +163,46 @@ dialog.placard { width: 20em }
 
 @media (prefers-reduced-motion: reduce) {
   .flash, .newspaper { animation: none; transition: none }
+}
+
+/* An upright window has no room at the sides, so the placards go in a band above the stage. */
+@media (max-aspect-ratio: 5 / 4) {
+  .hall { --band: 9.6em; font-size: clamp(12px, min(3.7vw, 1.9vh), 20px) }
+  .hall.poster { --band: 22em }
+  .stage { top: var(--band); height: calc(100% - var(--band) - 2.6rem) }
+  .placard { padding: 0.9em 1.1em }
+
+  .playbill, .result, .count, .tally {
+    inset: 0 0 auto;
+    align-content: center;
+    align-items: center;
+    gap: 0.5em;
+    width: auto;
+    height: var(--band);
+    translate: none;
+    box-shadow: none;
+  }
+
+  .playbill, .result { padding-inline: max(1.1em, 50% - 15em) }
+  .playbill h1 span { display: inline; font-size: 1em }
+
+  .count { right: 57%; justify-items: center; gap: 0.2em; padding: 0.6em }
+  .falling .count { visibility: visible }
+  .dial { width: 6.2em }
+  .placard .prompt { font-size: 0.85em; line-height: 1 }
+
+  .tally { left: 43%; gap: 0.2em }
+  .tally .height { font-size: 1.7em }
+  .waiting { display: flex; justify-content: center; margin-top: 0.2em }
+  .waiting canvas { width: 2.7em }
+  .waiting span { display: none }
+
+  .result { grid-template-columns: 1fr 1fr }
+  .result .height { font-size: 2em }
+  .result .verdict { font-size: 0.9em }
+  .result button { min-height: 0; padding: 0.4em; font-size: 1em }
+
+  .newspaper.aside { top: calc(var(--band) + 23vw); left: 17vw; width: 30vw }
+  .toolbar { right: 0; left: 0; justify-content: center }
+  .toolbar button { font-size: 1em }
 }

@@ -10,3 +10,24 @@ test "the stage fills the window, with a red curtain at its side" {
   curtain = tab.color_at(css(".stage"), 15.0, 100.0)
   expect curtain.r > 2 * curtain.g
 }
+
+test "on a phone, nothing covers the stage or runs off the side" {
+  tab = open_tab("/")
+  tab.resize(360, 700)
+  tab.click("Take the stage")
+  stage = tab.bounding_box(css(".stage"))
+  for placard in tab.bounding_boxes(css(".placard")) {
+    expect placard.y + placard.height <= stage.y
+  }
+
+  for button in tab.bounding_boxes(css(".toolbar button")) {
+    expect button.x >= 0.0 and button.x + button.width <= 360.0
+  }
+}
+
+test "clicking and typing at random breaks nothing" {
+  set_time_limit(4m)
+  tab = open_tab("/")
+  tab.set_frame_rate(2)
+  tab.run_random_steps(40)
+}

@@ -65,7 +65,8 @@ pub fn Hand.advance(edit self, seconds: F64, camera: Camera) {
     for direction in @arrows { @at += direction * (glide_speed * seconds) }
   }
 
-  @at = point(@at.x.clamp(-row_reach, row_reach), max(min(@at.y, camera.view().top), 0.0))
+  highest = camera.view().top - 1.2
+  @at = point(@at.x.clamp(-row_reach, row_reach), max(min(@at.y, highest), 0.0))
   @twist *= (-22.0 * seconds).exp()
   @descent = max(@descent * (-22.0 * seconds).exp() - 3.0 * seconds, 0.0)
 }
