@@ -131,6 +131,8 @@ dialog.placard > * { margin: 0 }
   top: 48%;
   left: 50%;
   width: min(69vh, 92vw);
+  aspect-ratio: 3 / 4;
+  min-height: 0;
   translate: -50% -50%;
   rotate: -2deg;
   box-shadow: 0 12px 40px #000b, 0 0 0 150vmax #000a;

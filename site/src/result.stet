@@ -1,5 +1,5 @@
 // The score, once the tower has come down.
-import browser
+import ./newspaper { save_front_page }
 import ./play
 import ./playbill { raise_curtain }
 import ./press/story { verdict }
@@ -24,10 +24,4 @@ pub view Result() {
     <button class="primary" autofocus on.click={raise_curtain()}>"Encore"</button>
     <button on.click={await save_front_page()}>"Save the front page"</button>
   </section>
-}
-
-fn save_front_page() {
-  sheet = document.element("canvas.newspaper")
-  picture = await sheet.blob("image/png") else return
-  Files.download(File([picture], "still-standing-at-sixty.png"))
 }

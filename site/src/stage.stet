@@ -72,7 +72,7 @@ fn animate(canvas: HTMLCanvasElement) {
 }
 
 // Gives the canvas one pixel for each of the screen's, and returns its size in CSS pixels.
-fn fit_to_screen(canvas: HTMLCanvasElement) -> (F64, F64) {
+pub fn fit_to_screen(canvas: HTMLCanvasElement) -> (F64, F64) {
   (width, height) = (F64(max(canvas.client_width, 1)), F64(max(canvas.client_height, 1)))
   density = min(window.device_pixel_ratio, 2.0)
   (across, down) = ((width * density).to_int_clamped(), (height * density).to_int_clamped())
