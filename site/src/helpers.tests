@@ -15,7 +15,7 @@ pub fn open_hall() -> BrowserTab {
 pub fn take_stage() -> BrowserTab {
   tab = open_hall()
   tab.click("Take the stage")
-  wait(200ms)
+  wait(400ms)
   tab
 }
 

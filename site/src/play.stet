@@ -51,6 +51,7 @@ pub fn pause() {
 }
 
 pub fn resume() {
+  Speaker.switch_on()
   if @mode == :paused { @mode = :playing }
 }
 

@@ -31,7 +31,12 @@ pub view Playbill() {
 }
 
 pub view Interval() {
-  <dialog.Dialog class="placard" aria-label="Interval" on.close={carry_on()}>
+  <dialog.Dialog
+    class="placard"
+    aria-label="Interval"
+    on.close={carry_on()}
+    on.keydown={if event.key is "p" | "P" and not event.repeat { carry_on() }}
+  >
     <h2>"Interval"</h2>
     <p>"The band is holding at {play.count}."</p>
     <button class="primary" autofocus on.click={carry_on()}>"Carry on"</button>

@@ -16,7 +16,11 @@ var output: Output? = none
 pub data WebAudio {}
 
 pub WebAudio is Speaker {
-  fn switch_on(self) { open_output() }
+  fn switch_on(self) {
+    open_output()
+    wake_output()
+  }
+
   fn play(self, note: Note) { sound(note) }
 }
 
@@ -28,6 +32,15 @@ fn open_output() {
   mixer = context.create_dynamics_compressor()
   mixer.connect(context.destination)
   @output = Output { context, mixer, noise: white_noise(context) }
+}
+
+// A phone suspends the page's sound during a call, and may not bring it back by itself.
+action wake_output() {
+  restart if running
+
+  context = @output?.context else return
+  if context.state is :running { return }
+  _ = await context.resume() catch _ { Log.line("The browser wouldn't resume the sound.") }
 }
 
 fn white_noise(context: AudioContext) -> AudioBuffer {

@@ -15,10 +15,22 @@ const finger_clearance = 60.0
 pub view Stage() {
   // The pointer that will set the piece down when it's lifted.
   var pressed: Int? = none
+  var takes_presses = false
+
+  // A button that starts or resumes a show vanishes as it's clicked, so the second half of a double
+  // click would land on the stage.
+  task ignore_stray_presses {
+    restart on play.is_running
+
+    @pressed = none
+    @takes_presses = false
+    await sleep(350ms)
+    @takes_presses = true
+  }
 
   fn press(event: PointerEvent) {
     if event.button == 2 { play.turn() }
-    if event.button != 0 or @pressed is not none { return }
+    if event.button != 0 or @pressed is not none or not @takes_presses { return }
     @pressed = event.id
     aim(event)
   }

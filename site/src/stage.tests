@@ -1,5 +1,5 @@
 import test_tabs { BrowserTab, css, wait }
-import ./helpers { aim_at, click_at, color_at, take_stage }
+import ./helpers { aim_at, click_at, color_at, open_hall, take_stage }
 
 with test_tabs
 
@@ -66,4 +66,25 @@ test "Space sets the piece down after a pause" {
   tab.click("Carry on")
   tab.press("space")
   expect tab.is_disabled("Turn") and not tab.is_visible("Carry on")
+}
+
+test "a double click on the playbill's button doesn't throw the first piece away" {
+  tab = open_hall()
+  tab.click("Take the stage")
+  wait(100ms)
+  click_at(tab, -4.0, 0.4)
+  expect tab.is_visible("13 pieces to go")
+}
+
+test "a pause calls off a drag, and P ends the pause" {
+  tab = take_stage()
+  tab.finger_down(css(".stage"), 450.0, 200.0)
+  tab.press("p")
+  expect tab.is_visible("Carry on")
+  tab.press("p")
+  wait(400ms)
+  tab.finger_up()
+  expect tab.is_visible("13 pieces to go")
+  click_at(tab, 0.0, 3.0)
+  expect tab.is_visible("12 pieces to go")
 }

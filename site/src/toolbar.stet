@@ -10,7 +10,11 @@ pub view Toolbar() {
       <Tool disabled={not play.has_piece} on.use={play.turn()}>
         <Icon name={icons.rotate_cw}/>"Turn"
       </Tool>
-      <Tool disabled={not play.can_hurry} aria-pressed={play.is_hurried} on.use={play.toggle_hurry()}>
+      <Tool
+        disabled={not play.can_hurry}
+        aria-pressed={play.is_hurried}
+        on.use={play.toggle_hurry()}
+      >
         <Icon name={icons.fast_forward}/>"Hurry"
       </Tool>
       <button on.click={play.pause()}><Icon name={icons.pause}/>"Pause"</button>
