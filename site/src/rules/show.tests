@@ -1,3 +1,5 @@
+import random
+
 fn show_of(pieces: [Furniture]) -> Show { Show { seed: 0, waiting: pieces } }
 
 fn above(x: F64, turns: Int = 0) -> Hold { Hold { at: point(x, 30.0), turns } }
@@ -98,4 +100,37 @@ test "the score and the loads are measured after the landing" {
   _ = run_until(edit show, last_tick)
   expect show.height_at_sixty == 85 + 200 + 172
   expect show.height == 85 and show.loads.sum(load => Int(load)) == 28
+}
+
+// In joules.
+fn energy(show: Show) -> F64 {
+  show.pile.bodies.sum(body => {
+    Motion { velocity, spin } = body.motion
+    per_kilogram = 9.8 * body.position.y + velocity.dot(velocity) / 2.0
+    F64(body.kind.kilograms) * per_kilogram + body.inertia * spin * spin / 2.0
+  })
+}
+
+// Plays a whole show carelessly, and returns the most energy that the furniture ever had beyond
+// what the latest strike or placing left it with.
+fn largest_unexplained_gain(seed: Int) -> F64 {
+  var show = Show(seed), generator = random.new(seed), given = 0.0, gain = 0.0
+  sloppiness = generator.float()
+  while not show.is_over {
+    if show.ticks % 900 == 0 and show.in_hand() is not none {
+      show.place(above(generator.normal() * sloppiness, turns: generator.below(4)))
+      given = energy(show)
+    }
+
+    if show.tick().any(cue => cue is :beat(beat) and not beat.is_silent()) { given = energy(show) }
+    gain = max(gain, energy(show) - given)
+  }
+
+  gain
+}
+
+// A joule would lift the piano by a millimeter.
+test "furniture that's tumbling gets no hidden shove either" {
+  set_time_limit(120s)
+  expect largest_unexplained_gain(each(0..16)) < 1.0
 }
