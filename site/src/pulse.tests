@@ -19,3 +19,7 @@ test "a warning is sized by the kick that's coming" {
   expect pulses(1.5)[0].next_kick == 0.75
   expect pulses(11.5)[0].next_kick == 1.2
 }
+
+test "each drum is labeled with its own load" {
+  expect pulses(0.0).map(pulse => Int(pulse.load)) == [120, 0, 0, 0, 0]
+}

@@ -1,5 +1,5 @@
 import test_tabs { css, wait }
-import ./helpers { build_until_flash, color_at, open_hall, take_stage, text_of }
+import ./helpers { build_until_flash, click_at, color_at, open_hall, take_stage, text_of }
 
 with test_tabs
 
@@ -24,12 +24,19 @@ test "a first show sets the record, its paper can be saved, and an encore starts
   expect tab.is_visible("House record: 2.00 m")
 }
 
-test "a lower tower leaves the record as it was" {
+test "a tower that falls scores only what's left, and leaves a higher record as it was" {
   set_time_limit(4m)
   tab = take_stage()
   tab.store(:local, "best", "745")
-  build_until_flash(tab)
-  wait(9s)
+  click_at(tab, 1.0, 3.0)
+  tab.set_frame_rate(4)
+  wait(59700ms)
+
+  // The piano goes on the very end of the table, too late to fall off before sixty.
+  click_at(tab, 2.5, 3.0)
+  wait(12s)
+  expect text_of(tab, ".result .height") == "0.85 m"
+  expect not tab.is_visible("It stuck the landing.")
   expect tab.is_visible("House record: 7.45 m") and not tab.is_visible("A new house record!")
   expect tab.stored(:local, "best") == "745"
 }

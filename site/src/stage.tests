@@ -88,3 +88,19 @@ test "a pause calls off a drag, and P ends the pause" {
   click_at(tab, 0.0, 3.0)
   expect tab.is_visible("12 pieces to go")
 }
+
+test "a ghost shows where the piece would land" {
+  tab = take_stage()
+  aim_at(tab, 1.5, 3.0)
+  wait(200ms)
+  expect color_at(tab, 1.2, 0.81).r > color_at(tab, -1.2, 0.81).r + 30
+}
+
+test "chevrons rise over the drum that's about to strike, and over no other" {
+  tab = take_stage()
+  click_at(tab, 1.5, 3.0)
+  wait(800ms)
+  expect color_at(tab, -2.0, 0.15).r < 100
+  wait(900ms)
+  expect color_at(tab, -2.0, 0.15).r > 200 and color_at(tab, -1.0, 0.15).r < 100
+}

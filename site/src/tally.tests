@@ -1,4 +1,4 @@
-import test_tabs { wait }
+import test_tabs { css, wait }
 import ./helpers { click_at, take_stage, text_of }
 
 with test_tabs
@@ -27,4 +27,12 @@ test "a double click sets down only one piece" {
   click_at(tab, 0.0, 3.0)
   click_at(tab, 0.0, 3.0)
   expect text_of(tab, ".to-come") == "12 pieces to go"
+}
+
+test "a right-click and the Turn button each stand the table on its end" {
+  tab = take_stage()
+  if each(true, false) { tab.right_click(css(".stage")) } else { tab.click("Turn") }
+  click_at(tab, 0.0, 3.0)
+  wait(150ms)
+  expect text_of(tab, ".height").starts_with("1.8")
 }
