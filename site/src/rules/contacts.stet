@@ -6,6 +6,12 @@ import ./geometry { Edge, Point, Polygon, rectangle }
 // Surfaces this close get a contact, so that they can be stopped before they overlap.
 const lookahead = 0.03
 
+// Surfaces this close are touching.
+pub const touching_gap = 0.002
+
+// A struck drumhead reaches this far, so a tower that's rocking a little is still on its drums.
+const drumhead_reach = 0.02
+
 // The very ends of an edge don't count. Otherwise a piece would catch on the seam between two
 // surfaces that are level, such as neighboring drumheads.
 const seam = 0.003
@@ -57,6 +63,15 @@ pub fn find_contacts(bodies: [Body]) -> List<Contact> {
   }
 
   found
+}
+
+// The contacts that carry weight down to the drums, and jolts up from them.
+pub fn bearing_contacts(bodies: [Body]) -> List<Contact> {
+  find_contacts(bodies).filter(contact => contact.gap <= reach_of(contact.against))
+}
+
+fn reach_of(surface: Surface) -> F64 {
+  if surface is :drum(_) { drumhead_reach } else { touching_gap }
 }
 
 // The edge that best separates two polygons is the face on which they meet. The contacts are the

@@ -38,3 +38,11 @@ test "each trunk that's added softens the jolt to the ones beneath it" {
     previous = pile.bodies[0].motion.velocity.y
   }
 }
+
+test "a jolt doesn't cross the air to a stack on a silent drum" {
+  // Both ladders are 0.52 m wide, and only the second reaches the two-drum.
+  gap = each(0.005, 0.015, 0.025)
+  pieces = [(Furniture.ladder, -1.22), (Furniture.ladder, -1.74 - gap)]
+  expect struck(pieces, 2).bodies[0] == settled(pieces).bodies[0]
+  expect struck(pieces, 2).bodies[1].motion.velocity.y > 0.5
+}

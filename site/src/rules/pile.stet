@@ -1,6 +1,6 @@
 // All the furniture that's been set down, and how it falls, slides and comes to rest.
 import ./body { Body, Motion }
-import ./contacts { Contact, find_contacts }
+import ./contacts { Contact, bearing_contacts, find_contacts, touching_gap }
 import ./jolt { Beat, is_spared, jolts }
 import ./solver { solve }
 import ./stacks { spread, stands_apart }
@@ -17,8 +17,6 @@ const drag = 0.5
 const calm_speed = 0.004
 const ticks_to_rest = 60
 
-const touching_gap = 0.002
-const jolting_gap = 0.02
 const allowed_overlap = 0.001
 
 pub type Pile { pub readonly bodies: List<Body> = [], contacts: List<Contact> = [] }
@@ -77,22 +75,18 @@ pub fn Pile.step(edit self) {
   @contacts = working + contacts.filter(contact => not is_among(awake, contact))
 }
 
-fn jolting_contacts(bodies: [Body]) -> List<Contact> {
-  find_contacts(bodies).filter(contact => contact.gap <= jolting_gap)
-}
-
 // Jolts the stacks that rest on the drums which strike on this beat.
 pub fn Pile.jolt(edit self, beat: Beat) {
   claim @bodies.size == old @bodies.size
   claim if beat.is_silent() { identical(self, old self) }
   claim every stack: List<Bool> {
-    if stack.size == @bodies.size and is_spared(stack, beat, jolting_contacts(old @bodies)) {
+    if stack.size == @bodies.size and is_spared(stack, beat, bearing_contacts(old @bodies)) {
       is_unchanged(stack, old @bodies, @bodies)
     }
   }
 
   if beat.is_silent() { return }
-  for index, jolt in jolts(beat, @bodies, jolting_contacts(@bodies)) {
+  for index, jolt in jolts(beat, @bodies, bearing_contacts(@bodies)) {
     added = jolt else continue
     edit body = @bodies[index]
     body.motion.velocity += added.velocity

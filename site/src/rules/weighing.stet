@@ -1,6 +1,6 @@
 // Works out how much weight each drum carries, and how high the furniture stands.
 import ./body { Body }
-import ./contacts { Contact, Surface, find_contacts }
+import ./contacts { Contact, Surface, bearing_contacts, find_contacts }
 import ./drums { Drum, Kilograms }
 import ./stacks { spread }
 
@@ -28,7 +28,7 @@ pub fn weigh(bodies: [Body]) -> [Kilograms; 5] {
 
 fn supports_of(bodies: [Body]) -> List<List<Support>> {
   var supports = List.filled(bodies.size, List<Support>())
-  for contact in find_contacts(bodies) {
+  for contact in bearing_contacts(bodies) {
     if contact.normal.y > least_lift {
       add_support(edit supports[contact.piece], contact.against, contact.at.x)
     } else if contact.normal.y < -least_lift and contact.against is :piece(upper) {

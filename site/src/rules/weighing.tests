@@ -1,7 +1,8 @@
+import math { pi }
 import ./furniture { Furniture }
 import ./geometry { point }
 import ./helpers { settled }
-import ./lowering { stacked }
+import ./lowering { set_down, stacked }
 
 test "a trunk weighs on the drum that it's on, or on both if it's across a seam" {
   expect weigh([]) == [0, 0, 0, 0, 0]
@@ -33,4 +34,14 @@ test "once the furniture is at rest, the drums carry all its weight" (
 
   // Each of the five loads is rounded by up to half a kilogram.
   expect (weigh(pile.bodies).sum(load => Int(load)) - total).abs() <= 2
+}
+
+test "weight doesn't cross the air to a stack that's just beneath an overhang" {
+  // A clock on its side is 2 cm lower than the trunk, so the dresser and the lamp hang over it.
+  var bodies: List<Body> = [set_down(Body(:clock, point(1.45, 5.0), angle: pi / 2.0), [])]
+  for (kind, x) in [(Furniture.trunk, 0.0), (Furniture.dresser, 0.3), (Furniture.lamp, 0.7)] {
+    bodies.push(set_down(Body(kind, point(x, 5.0)), bodies))
+  }
+
+  expect weigh(bodies)[Int(Drum.four)] == 90 + 36 + 6
 }
