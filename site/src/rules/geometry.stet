@@ -29,6 +29,7 @@ pub fn Bounds.is_within(self, distance: F64, other: Bounds) -> Bool {
 
 // The corners go counterclockwise.
 pub type Polygon { pub readonly corners: List<Point>, pub readonly bounds: Bounds }
+  claim not @corners.is_empty()
 
 pub fn Polygon.new(take corners: List<Point>) -> Polygon {
   bounds = Bounds.around(corners)

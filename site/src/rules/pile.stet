@@ -30,7 +30,7 @@ pub fn is_at_rest(body: Body) -> Bool { body.calm_ticks >= ticks_to_rest or body
 pub fn Pile.is_still(self) -> Bool { @bodies.all(is_at_rest) }
 
 // Whether all the marked pieces are at rest, and no other piece touches one of them.
-spec fn is_undisturbed(stack: [Bool], bodies: [Body]) -> Bool {
+pub spec fn is_undisturbed(stack: [Bool], bodies: [Body]) -> Bool {
   stack.size == bodies.size
     and stands_apart(stack, find_contacts(bodies).filter(contact => is_touching(bodies, contact)))
     and every index in 0..stack.size {
@@ -38,7 +38,7 @@ spec fn is_undisturbed(stack: [Bool], bodies: [Body]) -> Bool {
     }
 }
 
-spec fn is_unchanged(stack: [Bool], before: [Body], after: [Body]) -> Bool {
+pub spec fn is_unchanged(stack: [Bool], before: [Body], after: [Body]) -> Bool {
   every index in 0..stack.size {
     if stack[index] { identical(after[index], before[index]) }
   }
@@ -73,6 +73,12 @@ pub fn Pile.step(edit self) {
   }
 
   @contacts = working + contacts.filter(contact => not is_among(awake, contact))
+}
+
+// This is for claims, which can't call a function that edits.
+pub fn Pile.stepped(take self) -> Pile {
+  @step()
+  self
 }
 
 // Jolts the stacks that rest on the drums which strike on this beat.

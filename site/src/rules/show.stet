@@ -1,12 +1,13 @@
 // One performance, from the first piece to the final measurement.
 import math { pi }
 import ./body { Body, Motion }
+import ./contacts { bearing_contacts }
 import ./drums { Drum, Kilograms, last_count, row_reach }
 import ./furniture { Furniture, delivery }
 import ./geometry { Point, point }
-import ./jolt { Beat }
+import ./jolt { Beat, is_spared }
 import ./lowering { set_down }
-import ./pile { Pile, ticks_per_second }
+import ./pile { Pile, is_unchanged, is_undisturbed, ticks_per_second }
 import ./weighing { standing_height, weigh }
 
 pub const ticks_per_count = ticks_per_second
@@ -99,9 +100,22 @@ spec fn is_strike(tick: Int) -> Bool {
     and any drum: Drum { tick / ticks_per_count % drum.period == 0 }
 }
 
+spec fn escapes_strike(stack: [Bool], tick: Int, bodies: [Body]) -> Bool {
+  not is_strike(tick)
+    or is_spared(stack, Beat { count: tick / ticks_per_count }, bearing_contacts(bodies))
+}
+
 pub fn Show.tick(edit self) -> List<Cue> {
   // There are no hidden shoves: furniture at rest is changed by nothing but a strike.
   claim if old @pile.is_still() and not is_strike(@ticks) { identical(@pile, old @pile) }
+
+  // That goes for each stack by itself, whatever the other stacks and the other drums are doing.
+  spec stepped = old @pile.stepped()
+  claim every stack: List<Bool> {
+    if is_undisturbed(stack, old @pile.bodies) and escapes_strike(stack, @ticks, stepped.bodies) {
+      is_unchanged(stack, old @pile.bodies, @pile.bodies)
+    }
+  }
 
   // No tick is skipped, and every strike is announced half a count ahead and again as it lands.
   spec is_running = old @phase() is not :ready | :over

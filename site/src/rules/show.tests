@@ -51,6 +51,20 @@ test "a stack on one drum starts to move on that drum's beats, and at no other t
   expect jolted == List.filled_by(60 / drum.period, index => (index + 1) * drum.period * 240)
 }
 
+test "a stack stays perfectly still while its neighbor is thrown about by another drum" {
+  var show = show_of([:ladder, :dining_table])
+  show.place(above(2.0))
+  _ = run_until(edit show, 240)
+  show.place(above(-1.4))
+  before = copy show.pile.bodies
+
+  // By now the table has been struck on two, three and four, and the five-drum has struck too.
+  _ = run_until(edit show, 6 * 240 - 1)
+  expect show.pile.bodies[0] == before[0] and show.pile.bodies[1].position != before[1].position
+  _ = show.tick()
+  expect show.pile.bodies[0].motion.velocity.y > 1.0
+}
+
 test "nothing can be set down once sixty has struck" {
   var show = show_of([:trunk, :ladder])
   show.place(above(0.0))
