@@ -42,7 +42,20 @@ fn shell_of(drum: Drum) -> Polygon {
   rectangle(drum.middle - drum_width / 2.0, -drum_depth, drum.middle + drum_width / 2.0, 0.0)
 }
 
+spec fn is_close(contact: Contact, bodies: [Body]) -> Bool {
+  body = bodies.get(contact.piece) else return false
+  match contact.against {
+    :drum(drum) => any part in body.parts {
+      part.bounds.is_within(0.03, drum_shells[Int(drum)].bounds)
+    }
+    :piece(index) => bodies.get(index) is some(other) and body.bounds.is_within(0.03, other.bounds)
+  }
+}
+
 pub fn find_contacts(bodies: [Body]) -> List<Contact> {
+  // Nothing acts at a distance: a contact joins only things whose bounds are within 3 cm.
+  claim every contact in result { is_close(contact, bodies) }
+
   var found = List<Contact>()
   for index, body in bodies {
     if body.is_lost() { continue }
@@ -83,6 +96,13 @@ fn add_contacts(
   against: Surface,
   other: Polygon,
 ) {
+  claim found.size >= old found.size and identical(found[..old found.size], old found[..])
+  claim every contact in found[old found.size..] {
+    contact.piece == piece
+      and contact.against == against
+      and part.bounds.is_within(lookahead, other.bounds)
+  }
+
   if not part.bounds.is_within(lookahead, other.bounds) { return }
   (own_edge, own_gap) = separating_edge(part, other)
   (other_edge, other_gap) = separating_edge(other, part)

@@ -1,11 +1,31 @@
-import ./furniture { Furniture }
-import ./lowering { stacked }
+import math { pi }
+import random
+import ./body { Body }
+import ./furniture { Furniture, delivery }
+import ./geometry { point }
+import ./lowering { set_down, stacked }
 import ./pile { Pile, ticks_per_second }
 
 // Stacks the pieces all at once, and expects whatever happens next to be over in half a minute.
 pub fn settled(pieces: [(Furniture, F64)]) -> Pile {
   var pile = Pile()
   for body in stacked(pieces) { pile.add(body) }
+  for _ in 0..30 * ticks_per_second { pile.step() }
+  expect pile.is_still()
+  pile
+}
+
+// Two to seven pieces that were set down carelessly, a second apart, and left to come to rest. Most
+// heaps span several drums, and many have pieces that lean.
+pub fn heap(seed: Int) -> Pile {
+  var generator = random.new(seed), pile = Pile()
+  sloppiness = generator.float()
+  for kind in delivery(seed)[generator.below(6)..][..2 + generator.below(6)] {
+    at = point((generator.normal() * sloppiness).clamp(-2.5, 2.5), 30.0)
+    pile.add(set_down(Body(kind, at, angle: F64(generator.below(4)) * pi / 2.0), pile.bodies))
+    for _ in 0..ticks_per_second { pile.step() }
+  }
+
   for _ in 0..30 * ticks_per_second { pile.step() }
   expect pile.is_still()
   pile

@@ -15,6 +15,12 @@ pub spec fn has_no_mark(group: [Bool], marks: [Bool]) -> Bool {
 // Marks every piece that's in the same stack as a marked one.
 pub fn spread(marks: [Bool], contacts: [Contact]) -> List<Bool> {
   claim result.size == marks.size
+  claim every index in 0..marks.size {
+    if marks[index] { result[index] }
+  }
+
+  // Whole stacks are marked, so no piece is left asleep on one that moves. No other stack is.
+  claim stands_apart(result, contacts)
   claim every group: List<Bool> {
     if stands_apart(group, contacts) and has_no_mark(group, marks) { has_no_mark(group, result) }
   }
