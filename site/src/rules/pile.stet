@@ -75,9 +75,14 @@ pub fn Pile.step(edit self) {
   @contacts = working + contacts.filter(contact => not is_among(awake, contact))
 }
 
-// This is for claims, which can't call a function that edits.
+// These two are for claims, which can't call a function that edits.
 pub fn Pile.stepped(take self) -> Pile {
   @step()
+  self
+}
+
+pub fn Pile.jolted(take self, beat: Beat) -> Pile {
+  @jolt(beat)
   self
 }
 

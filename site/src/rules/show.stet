@@ -49,6 +49,8 @@ pub type Show {
   is_over: Bool = false,
 }
   claim @ticks >= 0
+  // A show can't end while a beat is still to come.
+  claim if @is_over { @ticks > thaw_tick }
 
 pub fn Show.new(seed: Int) -> Show { Show { seed, waiting: delivery(seed) } }
 
@@ -88,6 +90,10 @@ pub fn Show.place(edit self, hold: Hold) {
   claim every body in @pile.bodies[old @pile.bodies.size..] { identical(body.motion, Motion {}) }
   claim if old @ticks >= finale_tick { identical(self, old self) }
 
+  // It's never refused while there's a piece in hand, and it can't move the count or end the show.
+  claim @pile.bodies.size == old @pile.bodies.size + (if old @in_hand() is none { 0 } else { 1 })
+  claim @ticks == old @ticks and @is_over == old @is_over
+
   body = @landing(hold) else return
   @pile.add(body)
   _ = @waiting.remove(0)
@@ -105,6 +111,15 @@ spec fn escapes_strike(stack: [Bool], tick: Int, bodies: [Body]) -> Bool {
     or is_spared(stack, Beat { count: tick / ticks_per_count }, bearing_contacts(bodies))
 }
 
+// A wind-up comes half a count before its beat, and there's neither for any count but 1 to 60.
+spec fn is_on_time(cue: Cue, tick: Int) -> Bool {
+  match cue {
+    :wind_up(beat) => 1 <= beat.count <= 60 and beat.count * ticks_per_count == tick + wind_up_ticks
+    :beat(beat) => 1 <= beat.count <= 60 and beat.count * ticks_per_count == tick
+    else => true
+  }
+}
+
 pub fn Show.tick(edit self) -> List<Cue> {
   // There are no hidden shoves: furniture at rest is changed by nothing but a strike.
   claim if old @pile.is_still() and not is_strike(@ticks) { identical(@pile, old @pile) }
@@ -120,6 +135,7 @@ pub fn Show.tick(edit self) -> List<Cue> {
   // No tick is skipped, and every strike is announced half a count ahead and again as it lands.
   spec is_running = old @phase() is not :ready | :over
   claim @ticks == old @ticks + (if is_running { 1 } else { 0 })
+  claim @pile.bodies.size == old @pile.bodies.size
   claim if is_running and is_strike(@ticks + wind_up_ticks) {
     any cue in result {
       cue is :wind_up(beat) and beat.count * ticks_per_count == @ticks + wind_up_ticks
@@ -131,6 +147,31 @@ pub fn Show.tick(edit self) -> List<Cue> {
       cue is :beat(beat) and beat.count * ticks_per_count == @ticks
     }
   }
+
+  // Nothing else is announced, and a beat reports the loads that are on the drums as it lands.
+  claim every cue in result { is_on_time(cue, @ticks) }
+  claim every cue in result {
+    if cue is :wind_up(beat) | :beat(beat) { beat.loads == @loads }
+  }
+
+  // The furniture is jolted once, by the very beat that's heard and drawn, and otherwise not at
+  // all.
+  claim every cue in result {
+    if cue is :beat(beat) {
+      beat.loads == weigh(stepped.bodies)
+        and beat == @last_beat
+        and identical(@pile, stepped.jolted(beat))
+    }
+  }
+
+  claim if not result.any(cue => cue is :beat(_)) {
+    identical(@pile, if old @phase() is :ready | :frozen | :over { old @pile } else { stepped })
+  }
+
+  // The score is the height that's standing as the curtain falls, and it falls only once.
+  claim result.has(:curtain) == (@is_over and not old @is_over)
+  claim if result.has(:curtain) { @height == standing_height(@pile.bodies) }
+  claim if not is_running { identical(self, old self) and result.is_empty() }
 
   phase = @phase()
   if phase is :ready | :over { return [] }
