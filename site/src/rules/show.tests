@@ -126,18 +126,29 @@ fn energy(show: Show) -> F64 {
 }
 
 // Plays a whole show carelessly, and returns the most energy that the furniture ever had beyond
-// what the latest strike or placing left it with.
+// what the latest strike or placing left it with, or beyond the most that it had in the half second
+// before. That span leaves room for a rebound, which gives back some of what a landing took.
 fn largest_unexplained_gain(seed: Int) -> F64 {
   var show = Show(seed), generator = random.new(seed), given = 0.0, gain = 0.0
+  var recent: List<F64> = [0.0]
   sloppiness = generator.float()
   while not show.is_over {
     if show.ticks % 900 == 0 and show.in_hand() is not none {
       show.place(above(generator.normal() * sloppiness, turns: generator.below(4)))
       given = energy(show)
+      recent = [given]
     }
 
-    if show.tick().any(cue => cue is :beat(beat) and not beat.is_silent()) { given = energy(show) }
-    gain = max(gain, energy(show) - given)
+    if show.tick().any(cue => cue is :beat(beat) and not beat.is_silent()) {
+      given = energy(show)
+      recent = [given]
+    }
+
+    var peak = recent[0]
+    for earlier in recent { peak = max(peak, earlier) }
+    gain = max(gain, energy(show) - min(given, peak))
+    recent.push(energy(show))
+    if recent.size > 120 { _ = recent.remove(0) }
   }
 
   gain
