@@ -1,7 +1,7 @@
 // What a beat does to the furniture.
 import ./body { Body, Motion }
 import ./contacts { Contact }
-import ./drums { Drum, Kilograms, drum_width, last_count, striking_on }
+import ./drums { Drum, Kilograms, drum_width, last_count, more_weight_always_softens, striking_on }
 import ./solver { solve }
 import ./stacks { has_no_mark, spread, stands_apart }
 
@@ -28,6 +28,20 @@ pub fn Beat.strikes(self, contact: Contact) -> Bool {
 // The drum's kick in meters a second, which is 0 if it doesn't strike on this beat.
 pub fn Beat.speed(self, drum: Drum) -> F64 { F64(drum.kick(@count, @loads[Int(drum)])) / 1e6 }
 
+// A drum is softened by its own load, whatever is on the others, and rounding doesn't undo that.
+pub proof fn more_weight_slows_the_head(drum: Drum, lighter: Beat, heavier: Beat) {
+  require lighter.count == heavier.count and drum.strikes_on(lighter.count)
+  require lighter.loads[Int(drum)] < heavier.loads[Int(drum)]
+  claim 0.0 < heavier.speed(drum) < lighter.speed(drum)
+
+  more_weight_always_softens(
+    drum,
+    lighter.count,
+    lighter.loads[Int(drum)],
+    heavier.loads[Int(drum)],
+  )
+}
+
 // The shape of a struck drumhead: its share of the full kick, at this distance from its middle.
 pub fn bulge(offset: F64) -> F64 {
   1.0 - (1.0 - rim_share) * (2.0 * offset / drum_width).powi(2)
@@ -43,6 +57,10 @@ pub spec fn is_spared(stack: [Bool], beat: Beat, touching: [Contact]) -> Bool {
 // The motion that the beat adds to each piece, or none if its stack isn't on a struck drum.
 pub fn jolts(beat: Beat, bodies: [Body], touching: [Contact]) -> List<Motion?> {
   claim result.size == bodies.size
+  claim every contact in touching {
+    if beat.strikes(contact) { result[contact.piece] is not none }
+  }
+
   claim every stack: List<Bool> {
     if stack.size == bodies.size and is_spared(stack, beat, touching) {
       every index in 0..stack.size {
@@ -52,7 +70,11 @@ pub fn jolts(beat: Beat, bodies: [Body], touching: [Contact]) -> List<Motion?> {
   }
 
   var struck = List.filled(bodies.size, false)
-  for contact in touching {
+  for at, contact in touching {
+    invariant every done in touching[..at] {
+      if beat.strikes(done) { struck.get(done.piece) == true }
+    }
+
     invariant every stack: List<Bool> {
       if stack.size == bodies.size and is_spared(stack, beat, touching) {
         has_no_mark(stack, struck)
