@@ -61,6 +61,14 @@ pub fn Show.time(self) -> F64 {
   F64(min(@ticks, flash_tick) + max(@ticks - thaw_tick, 0)) / F64(ticks_per_count)
 }
 
+pub fn Show.ticks_to_beat(self) -> Int { ticks_per_count - @ticks % ticks_per_count }
+
+// The strike that the drummers are winding up for, if there is one.
+pub fn Show.coming_strike(self) -> Beat? {
+  beat = Beat { count: @count() + 1, loads: @loads }
+  if @ticks_to_beat() > wind_up_ticks or beat.is_silent() { none } else { beat }
+}
+
 pub fn Show.phase(self) -> Phase {
   if @is_over { return :over }
   if @pile.bodies.is_empty() { return :ready }
@@ -100,7 +108,7 @@ pub fn Show.place(edit self, hold: Hold) {
   @arrival_tick = @ticks + delivery_ticks
 }
 
-spec fn is_strike(tick: Int) -> Bool {
+pub spec fn is_strike(tick: Int) -> Bool {
   tick % ticks_per_count == 0
     and 0 < tick <= finale_tick
     and any drum: Drum { tick / ticks_per_count % drum.period == 0 }
