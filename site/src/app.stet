@@ -4,12 +4,17 @@ import ./newspaper { Newspaper }
 import ./play
 import ./playbill { Interval, Playbill }
 import ./result { Result }
+import ./rules/conductor { Conductor }
+import ./rules/show { Show }
 import ./speaker { Speaker, WebAudio }
 import ./stage { Stage }
 import ./tally { Tally }
 import ./toolbar { Toolbar }
 
 with Speaker = WebAudio {}
+
+// Only the conductor moves the show on, so its claims about warnings cover the whole page.
+claim never uses Show.tick except [Conductor.advance]
 
 // Nobody should lose a tower while they're in another window.
 task pause_when_away {

@@ -1,9 +1,10 @@
 // The state of the game, and everything that can change it.
 import ./camera { Camera }
 import ./hand { Hand }
+import ./rules/conductor { Conductor, longest_frame_ms, seconds_to_strike }
 import ./rules/geometry { Point }
 import ./rules/pile { ticks_per_second }
-import ./rules/show { Cue, Show, wind_up_ticks }
+import ./rules/show { Cue, Show }
 import ./saved
 import ./speaker { Speaker }
 import ./voices { notes_for }
@@ -12,21 +13,19 @@ const lowest_ceiling = 4.6
 const headroom = 2.7
 
 // A hurried band plays this many times as fast, but always takes the last three counts slowly.
-const hurried_tempo = 3.0
+const hurried_tempo = 3
 const last_hurried_count = 56
 
 pub type Mode = poster | playing | paused
 
 pub var mode = Mode.poster
 pub var show = Show(0)
+var conductor = Conductor()
 pub var hand = Hand()
 var wants_hurry = false
 pub var is_new_best = false
 pub var camera = Camera(1.0, 1.0, lowest_ceiling, 1.0)
 var ceiling = lowest_ceiling
-
-// The part of a tick that was left over from the last frame.
-var ticks_owed = 0.0
 
 pub live phase = @show.phase()
 pub live count = @show.count()
@@ -35,11 +34,20 @@ pub live is_running = @is_under_way and @mode == :playing
 pub live has_piece = @mode == :playing and @show.in_hand() is not none
 pub live can_hurry = @phase == :building and @count <= last_hurried_count
 pub live is_hurried = @wants_hurry and @can_hurry
-live tick_rate = F64(ticks_per_second) * (if @is_hurried { hurried_tempo } else { 1.0 })
+live tick_rate = ticks_per_second * (if @is_hurried { hurried_tempo } else { 1 })
+
+// A wind-up that's been sounded is no warning once the band has paused or changed its tempo, and
+// one that was muted was never heard.
+task repeat_wind_up {
+  restart on @mode, @tick_rate, saved.is_muted
+
+  @conductor.interrupt()
+}
 
 pub fn start() {
   Speaker.switch_on()
   @show = Show(Random.below(1_000_000))
+  @conductor = Conductor()
   @hand = Hand()
   @wants_hurry = false
   @mode = :playing
@@ -77,23 +85,20 @@ pub fn place() {
 }
 
 // Lets this much time pass, on a stage of this size in pixels.
-pub fn advance(seconds: F64, width: F64, height: F64) {
+pub fn advance(ms: Size, width: F64, height: F64) {
+  seconds = F64(min(ms, longest_frame_ms)) / 1000.0
   frame_tower(seconds, width, height)
   if not @is_running { return }
   @hand.advance(seconds, @camera)
-  @ticks_owed += seconds * @tick_rate
-  while @ticks_owed >= 1.0 {
-    @ticks_owed -= 1.0
-    for cue in @show.tick() {
-      sound(cue)
-      if cue is :curtain { @is_new_best = saved.note_score(@show.height) }
-    }
+  for cue in @conductor.advance(edit @show, ms, @tick_rate) {
+    sound(cue)
+    if cue is :curtain { @is_new_best = saved.note_score(@show.height) }
   }
 }
 
 fn sound(cue: Cue) {
   if saved.is_muted { return }
-  for note in notes_for(cue, F64(wind_up_ticks) / @tick_rate) { Speaker.play(note) }
+  for note in notes_for(cue, seconds_to_strike(@show, @tick_rate)) { Speaker.play(note) }
 }
 
 // The camera eases back as the tower grows. A wide window keeps room for a placard on each side.

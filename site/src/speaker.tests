@@ -38,3 +38,64 @@ test "muting silences the band, and is remembered" {
   tab.reload()
   expect tab.is_visible("Unmute")
 }
+
+// A wind-up swells, where a strike is sudden.
+fn is_wind_up(note: Note) -> Bool { note.attack > 0.1 }
+
+type Interruption = pause | hidden_tab | stall | unmuting | change_of_tempo
+
+test "a strike is heard approaching again if its wind-up was cut off" {
+  set_time_limit(120s)
+  interruption = each(Interruption.all)
+  tab = take_stage()
+  if interruption is :unmuting { tab.click("Mute") }
+
+  // Frames fall on a grid, so this stops on a whole second of the page's, where a stall is longest.
+  wait(400ms)
+  click_at(tab, 1.0, 3.0)
+  wait(1900ms)
+  earlier = heard_on_left().size
+  match interruption {
+    :pause => {
+      tab.press("p")
+      wait(2s)
+      tab.click("Carry on")
+    }
+    :hidden_tab => {
+      tab.hide()
+      wait(2s)
+      tab.show()
+      tab.click("Carry on")
+    }
+    :stall => {
+      tab.set_frame_rate(1)
+      wait(950ms)
+      tab.set_frame_rate(10)
+    }
+    :unmuting => tab.click("Unmute")
+    :change_of_tempo => tab.click("Hurry")
+  }
+
+  // A wind-up is two notes, and a strike is three.
+  wait(120ms)
+  expect heard_on_left()[earlier..].map(is_wind_up) == [true, true]
+  wait(300ms)
+  expect heard_on_left()[earlier..].map(is_wind_up) == [true, true, false, false, false]
+}
+
+test "no slow frame of a hurried band holds both a wind-up and its strike" {
+  set_time_limit(120s)
+  tab = take_stage()
+  click_at(tab, 1.0, 3.0)
+  wait(300ms)
+  tab.click("Hurry")
+  tab.set_frame_rate(4)
+  for _ in 0..12 {
+    earlier = heard_on_left().size
+    wait(250ms)
+    notes = heard_on_left()[earlier..].map(is_wind_up)
+    expect not (notes.has(true) and notes.has(false))
+  }
+
+  expect heard_on_left().count(note => not is_wind_up(note)) == 4 * 3
+}

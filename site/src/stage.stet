@@ -6,9 +6,6 @@ import ./poster { poster_tower }
 import ./rules/geometry { point }
 import ./saved
 
-// After a stall the count carries on from where it was, so that no beat comes unannounced.
-const longest_frame_ms = 250.0
-
 // A piece is held this many pixels above a finger, which would otherwise hide it.
 const finger_clearance = 60.0
 
@@ -69,11 +66,11 @@ fn aim(event: PointerEvent) {
 fn animate(canvas: HTMLCanvasElement) {
   pen = canvas.get_context("2d", alpha: false) else return
   tower = poster_tower()
-  var last_frame = await Window.next_frame()
+  var last_frame = await next_frame_ms()
   loop {
-    now = await Window.next_frame()
+    now = await next_frame_ms()
     (width, height) = fit_to_screen(canvas)
-    play.advance(min(now - last_frame, longest_frame_ms) / 1000.0, width, height)
+    play.advance(max(now - last_frame, 0), width, height)
     last_frame = now
     if play.mode == :poster {
       paint_poster(pen, play.camera, tower)
@@ -82,6 +79,9 @@ fn animate(canvas: HTMLCanvasElement) {
     }
   }
 }
+
+// Rounding the clock, and not each frame's length, keeps the count from drifting.
+fn next_frame_ms() -> Int { (await Window.next_frame()).round().to_int_clamped() }
 
 // Gives the canvas one pixel for each of the screen's, and returns its size in CSS pixels.
 pub fn fit_to_screen(canvas: HTMLCanvasElement) -> (F64, F64) {

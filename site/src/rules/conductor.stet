@@ -7,7 +7,7 @@ import ./show { Cue, Show, is_strike, ticks_per_count, wind_up_ticks }
 const least_warning_ms = 125
 
 // After a longer frame than this, the count carries on from where it was.
-const longest_frame_ms = 250
+pub const longest_frame_ms = 250
 
 // A frame this long outlasts any wind-up.
 const stall_ms = 500
