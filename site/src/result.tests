@@ -27,7 +27,9 @@ test "a first show sets the record, its paper can be saved, and an encore starts
 test "a tower that falls scores only what's left, and leaves a higher record as it was" {
   set_time_limit(4m)
   tab = take_stage()
-  tab.store(:local, "best", "745")
+
+  // This record is below the tower that goes up, and above what's left of it.
+  tab.store(:local, "best", "145")
   click_at(tab, 1.0, 3.0)
   tab.set_frame_rate(4)
   wait(59700ms)
@@ -37,8 +39,8 @@ test "a tower that falls scores only what's left, and leaves a higher record as 
   wait(12s)
   expect text_of(tab, ".result .height") == "0.85 m"
   expect not tab.is_visible("It stuck the landing.")
-  expect tab.is_visible("House record: 7.45 m") and not tab.is_visible("A new house record!")
-  expect tab.stored(:local, "best") == "745"
+  expect tab.is_visible("House record: 1.45 m") and not tab.is_visible("A new house record!")
+  expect tab.stored(:local, "best") == "145"
 }
 
 test "a record that can't be read is ignored" {
