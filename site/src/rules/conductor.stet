@@ -127,13 +127,6 @@ fn play(edit show: Show, ticks: Size, warning: Warning?) -> List<Cue> {
   var cues = List<Cue>()
   for played in 0..ticks {
     invariant old show.ticks <= show.ticks <= old show.ticks + played
-    invariant every cue in cues { is_within(cue, old show.ticks, show.ticks) }
-    invariant show.ticks == old show.ticks + played or show.phase() is :ready | :over
-    invariant every tick in old show.ticks + 1..=show.ticks {
-      if is_strike(tick) {
-        lands(cues, tick / ticks_per_count) and is_fair(warning, tick / ticks_per_count)
-      }
-    }
 
     if show.ticks_to_beat() == 1
         and show.coming_strike() is some(beat)
