@@ -128,3 +128,23 @@ test "when a drum strikes alone, a lamp's weight on it softens the jolt to every
     }
   }
 }
+
+test "a jolt adds to the motion of a heap that's rocking, and moves nothing by itself" {
+  for before in moments_of(each(0..8)) {
+    beat = Beat { count: 20, loads: weigh(before.bodies) }
+    after = before.jolted(beat)
+    for index, jolt in jolts(beat, before.bodies, bearing_contacts(before.bodies)) {
+      (was, now, added) = (before.bodies[index], after.bodies[index], jolt else Motion {})
+      expect now.motion.velocity == was.motion.velocity + added.velocity
+      expect now.motion.spin == was.motion.spin + added.spin and now.parts == was.parts
+    }
+  }
+}
+
+test "a drum kicks a piece that's up to 2 cm above it, and just such a piece muffles it" {
+  (height, is_reached) = each((0.015, true), (0.025, false))
+  var pile = Pile()
+  pile.add(Body(:trunk, point(-2.0, 0.29 + height)))
+  expect (weigh(pile.bodies)[0] == 90) == is_reached
+  expect (pile.jolted(Beat { count: 2 }) != pile) == is_reached
+}

@@ -75,3 +75,14 @@ test "a slender tower that's set rocking comes to rest" {
   tower = [Furniture.stepladder, :ladder, :ladder, :piano, :chair, :wardrobe]
   expect settled(tower.map(kind => (kind, 0.0))).is_still()
 }
+
+test "a piece in the air is pulled down and slowed by drag, and nothing else pushes or turns it" {
+  (drift, spin) = (each(-1.0, 0.0, 1.0), each(-2.0, 0.0, 2.0))
+  var pile = pile_of([(each(Furniture.all), 0.0, 10.0)])
+  pile.bodies[0].motion = Motion { velocity: point(drift, 3.0), spin }
+  run(edit pile, 240)
+  motion = pile.bodies[0].motion
+  expect motion.velocity.y.is_near(3.0 - 9.8, 1e-9)
+  expect motion.velocity.x.is_near(0.6062 * drift, 1e-4)
+    and motion.spin.is_near(0.6062 * spin, 1e-4)
+}
