@@ -28,25 +28,30 @@ It's written in Stet, whose pages are experimental. It has been tried only in Ch
 
 ## The rules that it keeps
 
+The proofs are about the code in rules/, and say nothing of a call that panics or never ends. None says what's drawn or what comes out of the speaker. No rule below relies on a check at run time.
+
 **Every jolt comes from a beat that you can see and hear approaching.**
-- Proved: when the furniture is all at rest, a tick of the clock changes it only if a drum strikes on that tick. A strike doesn't change a stack that's clear of the struck drums and of the other pieces. Setting a piece down moves no other, and gives it no speed. The rules announce each strike half a count ahead, and again as it lands.
-- Only tested: that the page shows and sounds those warnings, and that furniture which is already moving never gains a joule beyond what the last strike or new piece left it with.
+- Proved of the count: each strike is announced half a count ahead, and again as it lands. No count is announced at any other time, none is skipped, and a show can't end by itself before its last beat.
+- Proved of the furniture: a tick does at most one step of the physics, and then one jolt if a beat lands. That jolt is by the very beat that's handed to the page, with the loads as they're weighed at that moment. A wind-up has the loads that the gauges show, so a piece that's set down after it still muffles the strike. Setting a piece down moves no other, and gives it no speed.
+- Proved of the frames, for any length and tempo: a strike lands at least 125 ms after the frame that gave out its wind-up, by the frames' own clock. After an interruption, or a sudden stall of half a second, the wind-up is given again and the strike waits for it. The band waits for nothing else, though a frame plays at most 250 ms. The compiler checks that the page has no other way to move the count on.
+- Only tested: that the page draws and sounds those warnings for every drum; that it counts a pause, unmuting and a change of tempo as interruptions; and that a step of the physics doesn't shove furniture which is already moving. In the air a piece feels only gravity and drag. Between strikes and new pieces, the furniture never has a joule more than its most in the half second before.
 
 **An undisturbed stack stays perfectly still.**
-- Proved: a step of the physics leaves a stack exactly as it was, if it's at rest and no other piece touches it.
-- Only tested: finding which pieces touch, and that stacks do come to rest.
+- Proved: a tick leaves a resting stack exactly as it was, whatever the other stacks and drums are doing, unless another piece touches it or it's on a drum that strikes. No touch is ever found between things whose bounding boxes are more than 3 cm apart.
+- Only tested: finding what touches within that distance, and that stacks do come to rest. Pieces touch if they're within 2 mm, or will be by the end of the tick. A drumhead reaches 2 cm, so that a rocking tower is still on its drums.
 
 **More weight on a drum always softens its kick.**
-- Proved: for every drum and every count that it strikes on, each extra kilogram makes the kick strictly weaker, but never zero. That covers loads up to 1,000 kg, and all the furniture weighs 510.
-- Only tested: how a tower's weight is shared among the drums, that a weaker kick means a smaller jump, and that the drum's note gets quieter, shorter and duller.
+- Proved: for every drum and every count that it strikes on, each extra kilogram on that drum makes its head strictly slower, but never still, whatever is on the others. That covers loads up to 1,000 kg, and all the furniture weighs 510.
+- Only tested: how a tower's weight is shared among the drums, that the drum's note gets quieter, shorter and duller, and the jump itself. On forty careless heaps, at rest and rocking, a trunk on top never lightens a drum, the slowest struck foot leaves within 5 cm/s of its muffled drumhead, and weight on a drum that strikes alone softens the jolt to every piece.
+- Not promised: that every tower moves less. Weight can shift a tower's pivot, and when drums strike together, muffling just one of them can tip or twist the tower more.
 
-It's also proved that no drum strikes on fifty-nine, that all five strike on sixty and on no other count, and that nothing can be set down after that. The leap, the score, the newspaper and the controls are only tested. The tests check which notes are played, but nobody has listened to them.
+It's also proved that no drum strikes on fifty-nine, that all five strike on sixty and on no other count, that nothing can be set down after that, that nothing moves during the freeze, and that the final height is measured as the curtain falls. Measuring it, the leap, the record, the newspaper and the controls are only tested. The tests check which notes are played, but not the sound that Web Audio makes of them, and nobody has listened to it.
 
 ## The code
 
 Everything is in site/src.
 
-- rules/ has the game and its physics, with no vars or views. Begin at show.stet.
+- rules/ has the game and its physics, with no vars or views. Begin at show.stet. conductor.stet turns the page's frames into the show's ticks.
 - paint/ draws the stage, and press/ makes the newspaper.
 - play.stet holds the state. stage.stet has the frame loop and the pointer, and app.stet puts the views together.
 - voices.stet turns the rules' cues into notes, which speaker.stet plays.
