@@ -1,3 +1,4 @@
+import math { pi }
 import ./furniture { Furniture }
 import ./geometry { point }
 import ./helpers { settled }
@@ -85,4 +86,35 @@ test "a piece in the air is pulled down and slowed by drag, and nothing else pus
   expect motion.velocity.y.is_near(3.0 - 9.8, 1e-9)
   expect motion.velocity.x.is_near(0.6062 * drift, 1e-4)
     and motion.spin.is_near(0.6062 * spin, 1e-4)
+}
+
+fn width_of(body: Body) -> F64 { body.bounds.right - body.bounds.left }
+
+// An upturned table in the air, with a lamp that's being twisted between its legs. The lamp is
+// turned on from `angle` until it's too wide by just `squeeze`, and the higher of its jammed
+// corners is `depth` below the tips of the legs.
+fn jam(angle: F64, squeeze: F64, depth: F64, spin: F64) -> Pile {
+  (between_legs, tips) = (1.28, 5.0)
+  var upturned = Body(:dining_table, point(0.0, 0.0), angle: pi)
+  upturned.move_by(point(0.0, tips - upturned.bounds.top))
+  var lamp = Body(:lamp, point(0.0, 0.0), angle: angle)
+  was_too_wide = width_of(lamp) > between_legs + squeeze
+  while (width_of(lamp) > between_legs + squeeze) == was_too_wide {
+    lamp.move_by(point(0.0, 0.0), turn: 0.0005)
+  }
+
+  var corners = lamp.parts.flat_map(part => part.corners)
+  corners.sort_with((a, b) => a.x < b.x)
+  (left, right) = (corners[0], corners[corners.size - 1])
+  lamp.move_by(point(-(left.x + right.x) / 2.0, tips - depth - max(left.y, right.y)))
+  lamp.motion.spin = spin
+  Pile { bodies: [upturned, lamp] }
+}
+
+test "a lamp that's jammed near the tip of a table's leg doesn't shoot out" {
+  var pile = jam(1.0, 0.001, 0.008, 2.0)
+  run(edit pile, 60)
+
+  // A quarter of a second's fall gives 2.45 m/s.
+  for body in pile.bodies { expect body.motion.velocity.length() < 3.0 }
 }
