@@ -1,6 +1,6 @@
 import math { pi }
 import random
-import ./body { Body }
+import ./body { Body, Motion }
 import ./furniture { Furniture, delivery }
 import ./geometry { point }
 import ./lowering { set_down, stacked }
@@ -29,4 +29,13 @@ pub fn heap(seed: Int) -> Pile {
   for _ in 0..30 * ticks_per_second { pile.step() }
   expect pile.is_still()
   pile
+}
+
+// In joules.
+pub fn energy(pile: Pile) -> F64 {
+  pile.bodies.sum(body => {
+    Motion { velocity, spin } = body.motion
+    per_kilogram = 9.8 * body.position.y + velocity.dot(velocity) / 2.0
+    F64(body.kind.kilograms) * per_kilogram + body.inertia * spin * spin / 2.0
+  })
 }

@@ -1,7 +1,7 @@
 import math { pi }
 import ./furniture { Furniture }
 import ./geometry { point }
-import ./helpers { settled }
+import ./helpers { energy, settled }
 
 fn pile_of(pieces: [(Furniture, F64, F64)]) -> Pile {
   Pile { bodies: pieces.map(((kind, x, y)) => Body(kind, point(x, y))) }
@@ -117,4 +117,18 @@ test "a lamp that's jammed near the tip of a table's leg doesn't shoot out" {
 
   // A quarter of a second's fall gives 2.45 m/s.
   for body in pile.bodies { expect body.motion.velocity.length() < 3.0 }
+}
+
+test "furniture that's jammed together never has more energy than it began with" {
+  set_time_limit(120s)
+
+  // These angles lead to the eight ways in which the lamp just spans the legs.
+  angle = each(1.0, 1.3, 1.6, 1.9, 4.1, 4.4, 4.7, 5.0)
+  depth = each(0.005, 0.008, 0.012, 0.02, 0.1)
+  var pile = jam(angle, each(0.0, 0.002), depth, each(-4.0, -1.0, 1.0, 4.0))
+  given = energy(pile)
+  for _ in 0..120 {
+    pile.step()
+    expect energy(pile) <= given
+  }
 }

@@ -1,4 +1,5 @@
 import random
+import ./helpers { energy }
 
 fn show_of(pieces: [Furniture]) -> Show { Show { seed: 0, waiting: pieces } }
 
@@ -116,15 +117,6 @@ test "the score and the loads are measured after the landing" {
   expect show.height == 85 and show.loads.sum(load => Int(load)) == 28
 }
 
-// In joules.
-fn energy(show: Show) -> F64 {
-  show.pile.bodies.sum(body => {
-    Motion { velocity, spin } = body.motion
-    per_kilogram = 9.8 * body.position.y + velocity.dot(velocity) / 2.0
-    F64(body.kind.kilograms) * per_kilogram + body.inertia * spin * spin / 2.0
-  })
-}
-
 // Plays a whole show carelessly, and returns the most energy that the furniture ever had beyond
 // what the latest strike or placing left it with, or beyond the most that it had in the half second
 // before. That span leaves room for a rebound, which gives back some of what a landing took.
@@ -135,19 +127,19 @@ fn largest_unexplained_gain(seed: Int) -> F64 {
   while not show.is_over {
     if show.ticks % 900 == 0 and show.in_hand() is not none {
       show.place(above(generator.normal() * sloppiness, turns: generator.below(4)))
-      given = energy(show)
+      given = energy(show.pile)
       recent = [given]
     }
 
     if show.tick().any(cue => cue is :beat(beat) and not beat.is_silent()) {
-      given = energy(show)
+      given = energy(show.pile)
       recent = [given]
     }
 
     var peak = recent[0]
     for earlier in recent { peak = max(peak, earlier) }
-    gain = max(gain, energy(show) - min(given, peak))
-    recent.push(energy(show))
+    gain = max(gain, energy(show.pile) - min(given, peak))
+    recent.push(energy(show.pile))
     if recent.size > 120 { _ = recent.remove(0) }
   }
 
