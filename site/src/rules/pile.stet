@@ -56,7 +56,7 @@ pub fn Pile.step(edit self) {
   if @is_still() { return }
   found = find_contacts(@bodies)
   touching = found.filter(contact => is_touching(@bodies, contact))
-  contacts = found.map(contact => with_last_impulses(contact, @contacts))
+  contacts = with_last_impulses(found, @contacts)
   awake = spread(@bodies.map(body => not is_at_rest(body)), touching)
   var working = contacts.filter(contact => is_among(awake, contact))
   motions = fall(@bodies, edit working)
@@ -106,20 +106,30 @@ pub fn Pile.jolt(edit self, beat: Beat) {
   }
 }
 
-// The solver needs far fewer rounds if it starts from the last tick's answer.
-fn with_last_impulses(contact: Contact, previous: [Contact]) -> Contact {
-  var found = contact, nearest = 0.02
+// The solver needs far fewer rounds if it starts from the last tick's answer. Each impulse goes
+// to just one contact. If two inherited it, it would double on every tick where pieces are jammed.
+fn with_last_impulses(found: [Contact], previous: [Contact]) -> List<Contact> {
+  var contacts: List<Contact> = found
   for earlier in previous {
+    heir = successor_of(earlier, found) else continue
+    contacts[heir].push += earlier.push
+    contacts[heir].friction += earlier.friction
+  }
+
+  contacts
+}
+
+fn successor_of(earlier: Contact, found: [Contact]) -> Int? {
+  var successor: Int? = none, nearest = 0.02
+  for index, contact in found {
     if earlier.piece != contact.piece or earlier.against != contact.against { continue }
     distance = (earlier.at - contact.at).length()
     if distance < nearest and earlier.normal.dot(contact.normal) > 0.9 {
-      nearest = distance
-      found.push = earlier.push
-      found.friction = earlier.friction
+      (successor, nearest) = (index, distance)
     }
   }
 
-  found
+  successor
 }
 
 // Whether the two sides touch now, or will by the end of this tick.
