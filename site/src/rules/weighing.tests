@@ -45,3 +45,20 @@ test "weight doesn't cross the air to a stack that's just beneath an overhang" {
 
   expect weigh(bodies)[Int(Drum.four)] == 90 + 36 + 6
 }
+
+test "a bridge weighs on the drums under its legs, and hardly on one that its trunks just reach" {
+  // Each trunk has 4 cm of its 88 on the four-drum.
+  loads = weigh(stacked([(:trunk, -0.9), (:trunk, 0.9), (:dining_table, 0.0), (:piano, 0.0)]))
+  expect loads[Int(Drum.four)] < 30
+  expect loads[Int(Drum.three)] > 144 and loads[Int(Drum.five)] > 144
+}
+
+test "a piano weighs on all three of the drums that it lies across" {
+  expect weigh(stacked([(:piano, 0.0)])) == [0, 17, 77, 17, 0]
+}
+
+test "a wardrobe that's up on one corner weighs on the drum under that corner" {
+  // The corner is 27 cm short of the five-drum, whose rim is a centimeter below the wardrobe.
+  tilted = set_down(Body(:wardrobe, point(0.67, 5.0), angle: 0.04), [])
+  expect weigh([tilted])[Int(Drum.four)] > 40
+}
