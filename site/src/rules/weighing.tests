@@ -62,3 +62,33 @@ test "a wardrobe that's up on one corner weighs on the drum under that corner" {
   tilted = set_down(Body(:wardrobe, point(0.67, 5.0), angle: 0.04), [])
   expect weigh([tilted])[Int(Drum.four)] > 40
 }
+
+test "a box weighs on each drum by the share of its base that's on it" {
+  kind = each(Furniture.trunk, :ladder, :piano, :wardrobe, :dresser)
+  angle = each(0.0, pi / 2.0)
+  for centimeters in -150..=150 {
+    box = set_down(Body(kind, point(F64(centimeters) / 100.0, 5.0), angle: angle), [])
+    (left, right, loads) = (box.bounds.left, box.bounds.right, weigh([box]))
+    for drum in Drum.all {
+      on_drum = max(min(right, drum.middle + 0.5) - max(left, drum.middle - 0.5), 0.0)
+
+      // The narrowest overlap counts as 2 cm, which is 3 kg of a trunk on its end.
+      expect F64(loads[Int(drum)]).is_near(F64(kind.kilograms) * on_drum / (right - left), 3.0)
+    }
+  }
+}
+
+test "moving a whole bridge by a centimeter moves little of its weight from drum to drum" (
+  cargo: [(Furniture, i8); 3],
+) {
+  bridge = [(Furniture.trunk, -0.9), (Furniture.trunk, 0.9), (Furniture.dining_table, 0.0)]
+  var bodies = stacked(bridge + cargo.map(((kind, x)) => (kind, F64(x) / 200.0)))
+  total = bodies.sum(body => body.kind.kilograms)
+  var before = weigh(bodies)
+  for _ in 0..100 {
+    for edit body in bodies { body.move_by(point(0.01, 0.0)) }
+    after = weigh(bodies)
+    for index, load in after { expect (load - before[index]).abs() < total / 10 }
+    before = after
+  }
+}
