@@ -7,18 +7,24 @@ import ./stacks { spread }
 // A contact bears weight if its normal points at least this much upward.
 const least_lift = 0.1
 
+// Even a corner bears weight as if it were this wide.
+const corner_width = 0.02
+
 // The stretch over which one surface holds a piece up.
 data Support { surface: Surface, left: F64, right: F64 }
 
-fn Support.middle(self) -> F64 { (@left + @right) / 2.0 }
+fn Support.width(self) -> F64 { max(@right - @left, corner_width) }
 
-// The load on each drum. Every piece's weight runs down its own plumb line. At each level it's
-// shared between the nearest supports on either side of that line, as a lever would share it.
+// A weight in kilograms, and the vertical line that it presses along.
+data Burden { weight: F64, x: F64 }
+
+// The load on each drum. Each piece's weight is followed down by itself, from support to support.
 pub fn weigh(bodies: [Body]) -> [Kilograms; 5] {
   supports = supports_of(bodies)
   var loads = [0.0; 5]
   for index, body in bodies {
-    bear(edit loads, supports, [index], body.position.x, F64(body.kind.kilograms))
+    burden = Burden { weight: F64(body.kind.kilograms), x: body.position.x }
+    bear(edit loads, supports, [index], burden)
   }
 
   var rounded: [Kilograms; 5] = [0; 5]
@@ -48,13 +54,13 @@ fn add_support(edit supports: List<Support>, surface: Surface, x: F64) {
   }
 }
 
-// Passes `weight` on from the last piece of `path`.
-fn bear(edit loads: [F64], supports: [List<Support>], path: [Int], x: F64, weight: F64) {
+// Passes `burden` on from the last piece of `path`.
+fn bear(edit loads: [F64], supports: [List<Support>], path: [Int], burden: Burden) {
   onward = supports[path[path.size - 1]].filter(it => leads_to_drum(supports, path, it.surface))
-  for (surface, share) in shares(onward, x) {
+  for (surface, share) in shares(onward, burden) {
     match surface {
-      :drum(drum) => loads[Int(drum)] += weight * share
-      :piece(lower) => bear(edit loads, supports, path + [lower], x, weight * share)
+      :drum(drum) => loads[Int(drum)] += share.weight
+      :piece(lower) => bear(edit loads, supports, path + [lower], share)
     }
   }
 }
@@ -67,17 +73,32 @@ fn leads_to_drum(supports: [List<Support>], path: [Int], surface: Surface) -> Bo
     and supports[lower].any(it => leads_to_drum(supports, path + [lower], it.surface))
 }
 
-fn shares(supports: [Support], x: F64) -> List<(Surface, F64)> {
-  var in_order: List<Support> = supports
-  in_order.sort_with((a, b) => a.middle() < b.middle())
-  match (in_order.last_where(it => it.middle() <= x), in_order.first_where(it => it.middle() > x)) {
-    (some(left), some(right)) if left.surface != right.surface => {
-      right_share = (x - left.middle()) / (right.middle() - left.middle())
-      [(left.surface, 1.0 - right_share), (right.surface, right_share)]
-    }
-    (some(only), _) | (_, some(only)) => [(only.surface, 1.0)]
-    (none, none) => []
+// A piece presses on its supports as a plank does on a mattress: evenly if the burden is over their
+// middle, and otherwise harder toward the burden. An end that would have to pull carries nothing.
+fn shares(supports: [Support], burden: Burden) -> List<(Surface, Burden)> {
+  if supports.is_empty() { return [] }
+  middle = mean(supports, x => x)
+  variance = mean(supports, x => (x - middle).powi(2))
+
+  // A piece that's balanced on one corner has no side to press harder on.
+  slope = if variance < 1e-12 { 0.0 } else { (burden.x - middle) / variance }
+  var pressures = List<(Surface, Burden)>()
+  for support in supports {
+    left = max(1.0 + slope * (support.left - middle), 0.0)
+    right = max(1.0 + slope * (support.right - middle), 0.0)
+    if left + right == 0.0 { continue }
+    x = (left * support.left + right * support.right) / (left + right)
+    pressures.push((support.surface, Burden { weight: (left + right) * support.width(), x }))
   }
+
+  scale = burden.weight / pressures.sum(((_, it)) => it.weight)
+  pressures.map(((surface, it)) => (surface, Burden { ..it, weight: it.weight * scale }))
+}
+
+// The mean of `measure` at the ends of the supports, where a wider support counts for more.
+fn mean(supports: [Support], measure: fn(F64) -> F64) -> F64 {
+  supports.sum(it => it.width() * (measure(it.left) + measure(it.right)) / 2.0)
+    / supports.sum(it => it.width())
 }
 
 // The height in centimeters of the highest piece that stands on the drums, directly or through
