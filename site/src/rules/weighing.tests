@@ -3,6 +3,7 @@ import ./furniture { Furniture }
 import ./geometry { point }
 import ./helpers { settled }
 import ./lowering { set_down, stacked }
+import ./pile { Pile, ticks_per_second }
 
 test "a trunk weighs on the drum that it's on, or on both if it's across a seam" {
   expect weigh([]) == [0, 0, 0, 0, 0]
@@ -91,4 +92,24 @@ test "moving a whole bridge by a centimeter moves little of its weight from drum
     for index, load in after { expect (load - before[index]).abs() < total / 10 }
     before = after
   }
+}
+
+// A tilted piece that just fits between two pianos, left to stick there or slip to the drums.
+fn wedged(kind: Furniture, angle: F64) -> List<Body> {
+  var pile = Pile()
+  wedge = Body(kind, point(0.0, 0.9), angle: angle)
+  for x in [wedge.bounds.left - 0.575, wedge.bounds.right + 0.575] {
+    pile.add(set_down(Body(:piano, point(x, 5.0), angle: pi / 2.0), []))
+  }
+
+  pile.add(if wedge.bounds.bottom > 0.0 { wedge } else { set_down(wedge, []) })
+  for _ in 0..30 * ticks_per_second { pile.step() }
+  expect pile.is_still()
+  pile.bodies
+}
+
+test "a chair that's wedged between two pianos weighs on their drums" {
+  bodies = wedged(:chair, 1.2)
+  expect bodies[2].bounds.bottom > 0.1
+  expect (weigh(bodies).sum(load => Int(load)) - 230).abs() <= 2
 }
