@@ -113,3 +113,9 @@ test "a chair that's wedged between two pianos weighs on their drums" {
   expect bodies[2].bounds.bottom > 0.1
   expect (weigh(bodies).sum(load => Int(load)) - 230).abs() <= 2
 }
+
+test "the drums carry a piece's whole weight, whether it sticks, leans or slips between others" {
+  kind = each(Furniture.all)
+  bodies = wedged(kind, F64(each(1..32)) / 10.0)
+  expect (weigh(bodies).sum(load => Int(load)) - 220 - kind.kilograms).abs() <= 2
+}
