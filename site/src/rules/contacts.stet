@@ -38,6 +38,12 @@ pub data Contact {
 
 pub fn Contact.unloaded(self) -> Contact { Contact { ..self, push: 0.0, friction: 0.0 } }
 
+// A contact between two pieces, as the other one feels it.
+pub fn Contact.reversed(self) -> Contact? {
+  :piece(other) = @against else return none
+  Contact { ..self, piece: other, against: :piece(@piece), normal: -@normal }
+}
+
 fn shell_of(drum: Drum) -> Polygon {
   rectangle(drum.middle - drum_width / 2.0, -drum_depth, drum.middle + drum_width / 2.0, 0.0)
 }

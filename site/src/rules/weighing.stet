@@ -7,6 +7,9 @@ import ./stacks { spread }
 // A contact bears weight if its normal points at least this much upward.
 const least_lift = 0.1
 
+// Friction can hold a piece up by a contact whose normal points as far downward as this.
+const least_wedged_lift = -0.6
+
 // Even a corner bears weight as if it were this wide.
 const corner_width = 0.02
 
@@ -32,20 +35,27 @@ pub fn weigh(bodies: [Body]) -> [Kilograms; 5] {
   rounded
 }
 
+// A piece is supported by what's under it. If that doesn't lead to a drum, the piece may be wedged,
+// and then it's supported by the pieces at its sides.
 fn supports_of(bodies: [Body]) -> List<List<Support>> {
+  found = bearing_contacts(bodies)
+  contacts = found + found.filter_map(contact => contact.reversed())
   var supports = List.filled(bodies.size, List<Support>())
-  for contact in bearing_contacts(bodies) {
-    if contact.normal.y > least_lift {
-      add_support(edit supports[contact.piece], contact.against, contact.at.x)
-    } else if contact.normal.y < -least_lift and contact.against is :piece(upper) {
-      add_support(edit supports[upper], :piece(contact.piece), contact.at.x)
-    }
+  for contact in contacts {
+    if contact.normal.y > least_lift { add_support(edit supports[contact.piece], contact) }
+  }
+
+  is_upheld = List.filled_by(bodies.size, index => leads_to_drum(supports, [], :piece(index)))
+  for contact in contacts {
+    if is_upheld[contact.piece] or contact.against is :drum(_) { continue }
+    if contact.normal.y > least_wedged_lift { add_support(edit supports[contact.piece], contact) }
   }
 
   supports
 }
 
-fn add_support(edit supports: List<Support>, surface: Surface, x: F64) {
+fn add_support(edit supports: List<Support>, contact: Contact) {
+  (surface, x) = (contact.against, contact.at.x)
   if supports.find_where(support => support.surface == surface) is some(index) {
     supports[index].left = min(supports[index].left, x)
     supports[index].right = max(supports[index].right, x)
