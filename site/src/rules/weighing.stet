@@ -31,7 +31,10 @@ pub fn weigh(bodies: [Body]) -> [Kilograms; 5] {
   }
 
   var rounded: [Kilograms; 5] = [0; 5]
-  for index, load in loads { rounded[index] = load.round().to_int_clamped(0, 1000) }
+  for index, load in loads {
+    rounded[index] = load.round().to_int() else panic("a load is always a finite number")
+  }
+
   rounded
 }
 
