@@ -1,3 +1,4 @@
+import math { pi }
 import ./contacts { find_contacts }
 
 fn landing_height(kind: Furniture, x: F64, y: F64) -> F64 {
@@ -44,4 +45,9 @@ test "a piece that's set down touches something, and overlaps nothing" (
     contacts = find_contacts(bodies).filter(contact => contact.piece == bodies.size - 1)
     expect contacts.all(contact => contact.gap > -0.001)
   }
+}
+
+test "an upturned chair goes down onto the last drum, though its back hangs past the end" {
+  chair = set_down(Body(:chair, point(2.4, 5.0), angle: pi), [])
+  expect chair.bounds.top.is_near(0.52, 1e-6)
 }
