@@ -1,7 +1,11 @@
 // Finds where a piece would be set down, if it were lowered straight from where it's held.
 import ./body { Body }
+import ./contacts { drum_depth }
+import ./drums { row_reach }
 import ./furniture { Furniture }
-import ./geometry { Polygon, point }
+import ./geometry { Polygon, point, rectangle }
+
+const drum_row = rectangle(-row_reach, -drum_depth, row_reach, 0.0)
 
 // A range of heights.
 data Span { low: F64, high: F64 }
@@ -9,7 +13,11 @@ data Span { low: F64, high: F64 }
 // Returns `held` moved straight down until it meets a piece or a drumhead. If it's held inside
 // something, it rides up to the first place where it fits.
 pub fn set_down(take held: Body, bodies: [Body]) -> Body {
-  var blocked: List<Span> = [Span { low: -F64.infinity(), high: -held.bounds.bottom }]
+  require held.position.x.abs() <= row_reach
+
+  // Nothing can be set down under the drums, however low it's held.
+  var blocked = held.parts.filter_map(part => overlapping_lifts(part, drum_row))
+  for edit span in blocked { span.low = -F64.infinity() }
   for body in bodies {
     for other in body.parts {
       blocked.append(held.parts.filter_map(part => overlapping_lifts(part, other)))
