@@ -146,3 +146,13 @@ test "a table changes the loads that are painted on the two drums under its legs
   expect List.filled_by(5, index => laden[index] != bare[index])
     == [true, false, true, false, false]
 }
+
+test "Space sets the piece down after a click on the placards above the stage" {
+  tab = take_stage()
+  tab.resize(700, 705)
+  tab.point_at(css(".hall"), 100.0, 20.0)
+  tab.pointer_down()
+  tab.pointer_up()
+  tab.press("space")
+  expect tab.is_visible("12 pieces to go")
+}
