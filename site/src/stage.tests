@@ -1,5 +1,5 @@
 import test_tabs { BrowserTab, css, wait }
-import ./helpers { aim_at, click_at, color_at, open_hall, take_stage }
+import ./helpers { aim_at, click_at, color_at, open_hall, take_stage, text_of }
 
 with test_tabs
 
@@ -155,4 +155,31 @@ test "Space sets the piece down after a click on the placards above the stage" {
   tab.pointer_up()
   tab.press("space")
   expect tab.is_visible("12 pieces to go")
+}
+
+test "every key of the game works while nothing has the focus" {
+  tab = take_stage()
+
+  // This is the gap between two of the toolbar's buttons.
+  pause = tab.bounding_box("Pause")
+  tab.point_at(css(".hall"), pause.x - 2.0, pause.y + 10.0)
+  tab.pointer_down()
+  tab.pointer_up()
+  expect not tab.is_focused(css(".stage"))
+
+  // The table goes on its end, far enough to the right to be on the five-drum.
+  for key in ["r"] + List.filled(12, "right") + [each("space", "enter")] { tab.press(key) }
+  wait(150ms)
+  expect text_of(tab, ".height").starts_with("1.8")
+  expect not text_of(tab, ".loads li").contains("Drum 5: 0 kg")
+  tab.press("h")
+  expect tab.attribute("Hurry", "aria-pressed") == "true"
+  tab.press("p")
+  expect tab.is_visible("Carry on")
+}
+
+test "a button that has the focus keeps Space and Enter for itself" {
+  tab = take_stage()
+  tab.press_in("Mute", each("space", "enter"))
+  expect tab.is_visible("Unmute") and tab.is_visible("13 pieces to go")
 }
