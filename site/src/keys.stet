@@ -1,4 +1,4 @@
-// The keys that work wherever the focus is.
+// The keys that play the game.
 import ./play
 import ./rules/geometry { Point, point }
 
@@ -10,7 +10,13 @@ table direction_of(key: Str) -> Point? {
   else         => none
 }
 
+// These two keys also press a button, so they count only if the focus is on the stage or nowhere.
+pub fn set_down(event: KeyEvent) {
+  if event.target_is_self and event.key is " " | "Enter" and not event.repeat { play.place() }
+}
+
 pub fn press(event: KeyEvent) {
+  set_down(event)
   if not play.is_running or event.ctrl or event.meta or event.alt { return }
   match event.key {
     "r" | "R" => if not event.repeat { play.turn() }

@@ -1,5 +1,6 @@
 // The canvas that the show is painted on, and the pointer that plays on it.
 import browser
+import ./keys
 import ./paint/scene { paint_poster, paint_show }
 import ./play
 import ./poster { poster_tower }
@@ -52,7 +53,7 @@ pub view Stage() {
     on.pointerup={lift(event)}
     on.pointercancel={if @pressed == event.id { @pressed = none }}
     on.contextmenu={event.prevent_default()}
-    on.keydown={if event.key is " " | "Enter" and not event.repeat { play.place() }}
+    on.keydown={keys.set_down(event)}
   ></canvas>
 }
 
