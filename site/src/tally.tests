@@ -36,3 +36,14 @@ test "a right-click and the Turn button each stand the table on its end" {
   wait(150ms)
   expect text_of(tab, ".height").starts_with("1.8")
 }
+
+test "a click with Control, which is a Mac's right-click, turns the piece and doesn't drop it" {
+  tab = take_stage()
+  tab.key_down("ctrl")
+  click_at(tab, 0.0, 3.0)
+  tab.key_up("ctrl")
+  expect text_of(tab, ".to-come") == "13 pieces to go"
+  click_at(tab, 0.0, 3.0)
+  wait(150ms)
+  expect text_of(tab, ".height").starts_with("1.8")
+}
