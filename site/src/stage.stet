@@ -27,8 +27,8 @@ pub view Stage() {
   }
 
   fn press(event: PointerEvent) {
-    if event.button == 2 { play.turn() }
-    if event.button != 0 or @pressed is not none or not @takes_presses { return }
+    if event.button != 0 or is_right_click(event) { return }
+    if @pressed is not none or not @takes_presses { return }
     @pressed = event.id
     aim(event)
   }
@@ -48,6 +48,7 @@ pub view Stage() {
     aria-label="The stage"
     tabindex="0"
     on.mount={await animate(element)}
+    on.mousedown={if is_right_click(event) { play.turn() }}
     on.pointerdown={press(event)}
     on.pointermove={if @pressed is none or @pressed == event.id { aim(event) }}
     on.pointerup={lift(event)}
@@ -59,6 +60,11 @@ pub view Stage() {
 
 // A button that kept the focus would take the space bar for itself.
 pub fn focus_stage() { Window.focus("stage") }
+
+// On a Mac, that may be a click with Control. During a drag it sends a mousedown, but no pointerdown.
+fn is_right_click(event: PointerEvent) -> Bool {
+  event.button == 2 or (event.button == 0 and event.ctrl)
+}
 
 fn aim(event: PointerEvent) {
   play.aim(point(event.x, if event.touch { event.y - finger_clearance } else { event.y }))
