@@ -1,7 +1,9 @@
 import math { pi }
-import ./furniture { Furniture }
+import random
+import ./furniture { Furniture, delivery }
 import ./geometry { point }
 import ./helpers { energy, settled }
+import ./lowering { set_down }
 
 fn pile_of(pieces: [(Furniture, F64, F64)]) -> Pile {
   Pile { bodies: pieces.map(((kind, x, y)) => Body(kind, point(x, y))) }
@@ -131,4 +133,39 @@ test "furniture that's jammed together never has more energy than it began with"
     pile.step()
     expect energy(pile) <= given
   }
+}
+
+// Returns the pile once it's at rest, or none if a piece shifts by 15 cm first.
+fn unless_it_topples(take pile: Pile) -> Pile? {
+  starts = pile.bodies.map(body => body.position)
+  for _ in 0..60 * 240 {
+    pile.step()
+    for index, body in pile.bodies {
+      if (body.position - starts[index]).length() >= 0.15 { return none }
+    }
+
+    if pile.is_still() { break }
+  }
+
+  expect pile.is_still()
+  pile
+}
+
+test "a tall tower that doesn't topple comes to rest after every piece" {
+  set_time_limit(120s)
+  seed = each(125..150)
+  var generator = random.new(seed), tower = Pile()
+  middle = (generator.float() - 0.5) * 3.0
+  for kind in delivery(seed) {
+    // A careful builder gets four tries with each piece.
+    for _ in 0..4 {
+      at = point(middle + generator.normal() * 0.05, 40.0)
+      var taller = copy tower
+      taller.add(set_down(Body(kind, at, angle: F64(generator.below(4)) * pi / 2.0), tower.bodies))
+      tower = unless_it_topples(taller) else continue
+      break
+    }
+  }
+
+  expect tower.bodies.size >= 5
 }
