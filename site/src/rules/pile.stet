@@ -106,30 +106,30 @@ pub fn Pile.jolt(edit self, beat: Beat) {
   }
 }
 
-// The solver needs far fewer rounds if it starts from the last tick's answer. Each impulse goes
-// to just one contact. If two inherited it, it would double on every tick where pieces are jammed.
+// The solver needs far fewer rounds if it starts from the last tick's answer. Contacts are paired
+// one to one: an impulse that two inherited would double on every tick where pieces are jammed.
 fn with_last_impulses(found: [Contact], previous: [Contact]) -> List<Contact> {
-  var contacts: List<Contact> = found
-  for earlier in previous {
-    heir = successor_of(earlier, found) else continue
-    contacts[heir].push += earlier.push
-    contacts[heir].friction += earlier.friction
+  var contacts: List<Contact> = found, unpaired: List<Contact> = copy previous
+  for edit contact in contacts {
+    earlier = unpaired.remove(predecessor_of(contact, unpaired) else continue)
+    contact.push = earlier.push
+    contact.friction = earlier.friction
   }
 
   contacts
 }
 
-fn successor_of(earlier: Contact, found: [Contact]) -> Int? {
-  var successor: Int? = none, nearest = 0.02
-  for index, contact in found {
+fn predecessor_of(contact: Contact, previous: [Contact]) -> Int? {
+  var predecessor: Int? = none, nearest = 0.02
+  for index, earlier in previous {
     if earlier.piece != contact.piece or earlier.against != contact.against { continue }
     distance = (earlier.at - contact.at).length()
     if distance < nearest and earlier.normal.dot(contact.normal) > 0.9 {
-      (successor, nearest) = (index, distance)
+      (predecessor, nearest) = (index, distance)
     }
   }
 
-  successor
+  predecessor
 }
 
 // Whether the two sides touch now, or will by the end of this tick.
