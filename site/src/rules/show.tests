@@ -119,7 +119,7 @@ test "the score and the loads are measured after the landing" {
 
 // Plays a whole show carelessly, and returns the most energy that the furniture ever had beyond
 // what the latest strike or placing left it with, or beyond the most that it had in the half second
-// before. That span leaves room for a rebound, which gives back some of what a landing took.
+// before. That span leaves room for pieces that sank into each other to be eased apart.
 fn largest_unexplained_gain(seed: Int) -> F64 {
   var show = Show(seed), generator = random.new(seed), given = 0.0, gain = 0.0
   var recent: List<F64> = [0.0]
@@ -136,6 +136,8 @@ fn largest_unexplained_gain(seed: Int) -> F64 {
       recent = [given]
     }
 
+    // That easing adds up to about 2 J in a tick, and nothing else adds any.
+    expect energy(show.pile) - recent[recent.size - 1] < 3.0
     var peak = recent[0]
     for earlier in recent { peak = max(peak, earlier) }
     gain = max(gain, energy(show.pile) - min(given, peak))
