@@ -19,6 +19,10 @@ const ticks_to_rest = 60
 
 const allowed_overlap = 0.001
 
+// The solver is run again, up to this many times in a tick, until it adds less energy than this.
+const most_solves = 20
+const allowed_joules = 0.01
+
 pub type Pile { pub readonly bodies: List<Body> = [], contacts: List<Contact> = [] }
 
 pub fn Pile.new() -> Pile { Pile {} }
@@ -157,8 +161,30 @@ fn fall(bodies: [Body], edit contacts: [Contact]) -> List<Motion> {
     motion.spin *= 1.0 - drag * tick_seconds
   }
 
-  solve(bodies, edit motions, edit contacts, contact => -max(contact.gap, 0.0) / tick_seconds)
+  // After a hard landing the solver starts from impulses that are far too large, and it can stop
+  // while they still throw the pieces back. An exact answer never adds energy.
+  falling = copy motions
+  for _ in 0..most_solves {
+    motions = copy falling
+    solve(bodies, edit motions, edit contacts, contact => -max(contact.gap, 0.0) / tick_seconds)
+    if joules_gained(bodies, motions) < allowed_joules { break }
+  }
+
   motions
+}
+
+// The energy that the furniture would gain by taking on these motions for a tick.
+fn joules_gained(bodies: [Body], motions: [Motion]) -> F64 {
+  var joules = 0.0
+  for index, body in bodies {
+    (was, now) = (body.motion, motions[index])
+    by_speed = (now.velocity.dot(now.velocity) - was.velocity.dot(was.velocity)) / 2.0
+    by_height = gravity * now.velocity.y * tick_seconds
+    joules += F64(body.kind.kilograms) * (by_speed + by_height)
+    joules += body.inertia * (now.spin.powi(2) - was.spin.powi(2)) / 2.0
+  }
+
+  joules
 }
 
 // The motions that undo some of any overlap. They last for one tick and aren't kept, so that
