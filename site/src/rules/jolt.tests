@@ -129,6 +129,27 @@ test "when a drum strikes alone, a lamp's weight on it softens the jolt to every
   }
 }
 
+test "a lone drum's jolt to every piece is in exact proportion to its muffled kick" {
+  set_time_limit(120s)
+  for pile in moments_of(each(0..40)) {
+    contacts = bearing_contacts(pile.bodies)
+    for count in [2, 3, 5] {
+      bare = jolts(Beat { count }, pile.bodies, contacts)
+      for load in [1, 2, 90, 510] {
+        share = 120.0 / F64(120 + load)
+        for index, muffled in jolts(Beat { count, loads: [load; 5] }, pile.bodies, contacts) {
+          (hard, soft) = (bare[index] else Motion {}, muffled else Motion {})
+
+          // A kick is rounded to a tenth of a millimeter a second.
+          expect (soft.velocity - hard.velocity * share).length()
+            <= 1e-4 * hard.velocity.length() + 1e-9
+          expect (soft.spin - hard.spin * share).abs() <= 1e-4 * hard.spin.abs() + 1e-9
+        }
+      }
+    }
+  }
+}
+
 test "a jolt adds to the motion of a heap that's rocking, and moves nothing by itself" {
   for before in moments_of(each(0..8)) {
     beat = Beat { count: 20, loads: weigh(before.bodies) }
