@@ -84,19 +84,30 @@ pub fn jolts(beat: Beat, bodies: [Body], touching: [Contact]) -> List<Motion?> {
     if beat.strikes(contact) { struck[contact.piece] = true }
   }
 
-  var motions = List.filled(bodies.size, Motion {})
-  var fresh = touching.map(contact => contact.unloaded())
-  solve(bodies, edit motions, edit fresh, contact => head_speed(beat, contact), rounds: 400)
+  motions = kicked(beat, bodies, touching)
   jolted = spread(struck, touching)
   List.filled_by(bodies.size, index => {
     if jolted[index] { some(sprung(beat, bodies[index], motions[index])) } else { none }
   })
 }
 
-// How fast a drumhead comes at this contact, in meters a second.
-fn head_speed(beat: Beat, contact: Contact) -> F64 {
+// Where pieces are wedged, the solver's error can outweigh a few kilograms' muffling. So it always
+// works with a fastest head of 1 m/s, and its answer is scaled afterward.
+fn kicked(beat: Beat, bodies: [Body], touching: [Contact]) -> List<Motion> {
+  require not beat.is_silent()
+
+  var fastest = 0.0
+  for drum in Drum.all { fastest = max(fastest, beat.speed(drum)) }
+  var motions = List.filled(bodies.size, Motion {})
+  var fresh = touching.map(contact => contact.unloaded())
+  solve(bodies, edit motions, edit fresh, it => head_speed(beat, it, fastest), rounds: 400)
+  motions.map(it => Motion { velocity: it.velocity * fastest, spin: it.spin * fastest })
+}
+
+// How fast a drumhead comes at this contact, as a share of `fastest`.
+fn head_speed(beat: Beat, contact: Contact, fastest: F64) -> F64 {
   :drum(drum) = contact.against else return 0.0
-  beat.speed(drum) * bulge(contact.at.x - drum.middle) * max(contact.normal.y, 0.0)
+  beat.speed(drum) / fastest * bulge(contact.at.x - drum.middle) * max(contact.normal.y, 0.0)
 }
 
 fn sprung(beat: Beat, body: Body, take motion: Motion) -> Motion {
