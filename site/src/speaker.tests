@@ -19,7 +19,7 @@ test "a drum is heard winding up, and then striking with the weight that's on it
   tab = take_stage()
   click_at(tab, 1.0, 3.0)
   wait(1200ms)
-  click_at(tab, -2.0, 3.0)
+  click_at(tab, -2.25, 3.0)
   expect heard_on_left().is_empty()
   wait(500ms)
   expect heard_on_left().map(note => note.attack) == [0.5, 0.5]
