@@ -8,12 +8,19 @@ It's written in Stet, whose pages are experimental. It has been tried only in Ch
     stet test           # needs Chromium
     stet prove
 
+## Questions for the owner
+
+- **Should sixty free a piece that's hooked round an end drum?** A lamp or a table that has tumbled there can catch under the drum, so it stays down in the flash, with anything that it clamps. That's about one show in 150. The alternative is solid drums right down to the pit.
+- **Should a drum kick what's just above it?** A drumhead reaches 2 cm, so that a rocking tower can't dodge its beat. So a leaning piece at rest can muffle, and be kicked by, a drum that it doesn't quite touch. The alternative is to need a real touch.
+- **Does "softens its kick" mean the drumhead, or the tower?** It's taken to mean the drumhead. On fifteen, a table across two drums jumps a fifth slower with a trunk on one end, but spins over twice as fast. The alternative is for drums that strike together to share one kick.
+- **May the wind-up for sixty be heard during fifty-nine?** It is, in the second half, since every jolt has to be heard approaching. The alternative is a warning that's only seen.
+
 ## How to play
 
 | To | Mouse | Touch | Keys |
 |-|-|-|-|
 | Move the piece | Point | Drag | Arrows |
-| Turn it | Right-click | Turn | R |
+| Turn it | Right-click or Control-click | Turn | R |
 | Set it down where its ghost is | Click | Let go | Space |
 | Triple the tempo, until count 57 | Hurry | Hurry | H |
 | Pause | Pause | Pause | P or Escape |
@@ -22,27 +29,28 @@ It's written in Stet, whose pages are experimental. It has been tried only in Ch
 - A piece is lowered from where you hold it, so a trunk can go under a table.
 - The dial shows every beat to come. A drum strikes when its lamps are full, and its chevrons show how hard.
 - Slower drums kick harder, and so do drums that strike together. A drumhead kicks hardest at its middle, and 120 kg halves its kick.
+- A piece weighs on whatever holds it up: more on a wider support, and more on the side where it's loaded. A wedged piece weighs on the pieces that grip it.
 - On sixty, everything on the drums also gets a fixed lift, so that no weight can hold a tower down.
-- Nobody strikes on fifty-nine. In its second half you hear the wind-up for sixty, as you do before every strike.
+- Furniture that's still moving 15 seconds after the freeze ends is measured as it stands.
 - Your best height is kept in the browser, and the front page can be saved as a picture.
 
 ## The rules that it keeps
 
-The proofs are about the code in rules/, and say nothing of a call that panics or never ends. None says what's drawn or what comes out of the speaker. No rule below relies on a check at run time.
+The proofs are about the code in rules/, and say nothing of a call that panics or never ends. None says what's drawn, what comes out of the speaker, where a piece is set down, or how furniture moves once it's disturbed. No rule below relies on a check at run time.
 
 **Every jolt comes from a beat that you can see and hear approaching.**
 - Proved of the count: each strike is announced half a count ahead, and again as it lands. No count is announced at any other time, none is skipped, and a show can't end by itself before its last beat.
 - Proved of the furniture: a tick does at most one step of the physics, and then one jolt if a beat lands. That jolt is by the very beat that's handed to the page, with the loads as they're weighed at that moment. A wind-up has the loads that the gauges show, so a piece that's set down after it still muffles the strike. Setting a piece down moves no other, and gives it no speed.
 - Proved of the frames, for any length and tempo: a strike lands at least 125 ms after the frame that gave out its wind-up, by the frames' own clock. After an interruption, or a sudden stall of half a second, the wind-up is given again and the strike waits for it. The band waits for nothing else, though a frame plays at most 250 ms. The compiler checks that the page has no other way to move the count on.
-- Only tested: that the page draws and sounds those warnings for every drum; that it counts a pause, unmuting and a change of tempo as interruptions; and that a step of the physics doesn't shove furniture which is already moving. In the air a piece feels only gravity and drag. Between strikes and new pieces, the furniture never has a joule more than its most in the half second before.
+- Only tested: that the page draws and sounds those warnings for every drum; that it counts a pause, unmuting and a change of tempo as interruptions; and that a step of the physics doesn't shove furniture which is already moving. In the air a piece feels only gravity and drag. In sixteen careless shows, between strikes and new pieces, no tick adds 3 joules, and the furniture never has a joule more than its most in the half second before. None of 320 jams gains any energy.
 
 **An undisturbed stack stays perfectly still.**
 - Proved: a tick leaves a resting stack exactly as it was, whatever the other stacks and drums are doing, unless another piece touches it or it's on a drum that strikes. No touch is ever found between things whose bounding boxes are more than 3 cm apart.
-- Only tested: finding what touches within that distance, and that stacks do come to rest. Pieces touch if they're within 2 mm, or will be by the end of the tick. A drumhead reaches 2 cm, so that a rocking tower is still on its drums.
+- Only tested: finding what touches within that distance, and that stacks do come to rest, both low heaps and tall towers. Pieces touch if they're within 2 mm, or will be by the end of the tick. A piece is on a drum if it's within 2 cm.
 
 **More weight on a drum always softens its kick.**
-- Proved: for every drum and every count that it strikes on, each extra kilogram on that drum makes its head strictly slower, but never still, whatever is on the others. That covers loads up to 1,000 kg, and all the furniture weighs 510.
-- Only tested: how a tower's weight is shared among the drums, that the drum's note gets quieter, shorter and duller, and the jump itself. On forty careless heaps, at rest and rocking, a trunk on top never lightens a drum, the slowest struck foot leaves within 5 cm/s of its muffled drumhead, and weight on a drum that strikes alone softens the jolt to every piece.
+- Proved: for every drum and every count that it strikes on, each extra kilogram of that drum's load makes its head strictly slower, but never still, whatever is on the others. That covers loads up to 1,000 kg, and all the furniture weighs 510.
+- Only tested: how a tower's weight is shared among the drums, that the drum's note gets quieter, shorter and duller, and the jump itself. On forty careless heaps, at rest and rocking, a trunk on top never lightens a drum, the slowest struck foot leaves within 5 cm/s of its muffled drumhead, and weight on a drum that strikes alone softens the jolt to every piece, in proportion to the kick. A rare wedged heap misses that 5 cm/s: the worst of 200 others was 10.
 - Not promised: that every tower moves less. Weight can shift a tower's pivot, and when drums strike together, muffling just one of them can tip or twist the tower more.
 
 It's also proved that no drum strikes on fifty-nine, that all five strike on sixty and on no other count, that nothing can be set down after that, that nothing moves during the freeze, and that the final height is measured as the curtain falls. Measuring it, the leap, the record, the newspaper and the controls are only tested. The tests check which notes are played, but not the sound that Web Audio makes of them, and nobody has listened to it.

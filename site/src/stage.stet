@@ -61,7 +61,7 @@ pub view Stage() {
 // A button that kept the focus would take the space bar for itself.
 pub fn focus_stage() { Window.focus("stage") }
 
-// On a Mac, that may be a click with Control. During a drag it sends a mousedown, but no pointerdown.
+// On a Mac, that may be a click with Control. During a drag, it sends only a mousedown.
 fn is_right_click(event: PointerEvent) -> Bool {
   event.button == 2 or (event.button == 0 and event.ctrl)
 }
