@@ -10,7 +10,7 @@ It's written in Stet, whose pages are experimental. It has been tried only in Ch
 
 ## Questions for the owner
 
-- **Should sixty free a piece that's hooked round an end drum?** A lamp or a table that has tumbled there can catch under the drum, so it stays down in the flash, with anything that it clamps. That's about one show in 150. The alternative is solid drums right down to the pit.
+- **Must every piece be in the air in the flash?** A lamp or a table that has hooked itself round an end drum stays down, with anything that it clamps. That's about one show in 150. More rarely, a piece leaps and is knocked or spun back down before the flash. Both are left to the physics, so a long `stet test --for` can fail the test that asks for 10 cm of air. The alternative is to hoist everything for the photograph, without collisions.
 - **Should a drum kick what's just above it?** A drumhead reaches 2 cm, so that a rocking tower can't dodge its beat. So a leaning piece at rest can muffle, and be kicked by, a drum that it doesn't quite touch. The alternative is to need a real touch.
 - **Does "softens its kick" mean the drumhead, or the tower?** It's taken to mean the drumhead. On fifteen, a table across two drums jumps a fifth slower with a trunk on one end, but spins over twice as fast. The alternative is for drums that strike together to share one kick.
 - **May the wind-up for sixty be heard during fifty-nine?** It is, in the second half, since every jolt has to be heard approaching. The alternative is a warning that's only seen.

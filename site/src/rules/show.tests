@@ -105,6 +105,17 @@ test "however it's built, the tower is off the drums in the flash, and stays put
   expect show.pile == photographed
 }
 
+test "a bed that a toppling trunk knocks back is still off the drums in the flash" {
+  var show = Show { ..show_of([:bed, :chair, :dresser, :trunk]), ticks: 54 * 240 }
+  for x in [-0.88, -0.26, 0.01, 0.43] {
+    show.place(above(x, turns: 1))
+    _ = run_until(edit show, show.arrival_tick)
+  }
+
+  _ = run_until(edit show, flash_tick)
+  expect show.pile.bodies.all(body => body.bounds.bottom > 0.01)
+}
+
 test "the score and the loads are measured after the landing" {
   var show = Show { ..show_of([:dining_table, :ladder, :clock]), ticks: 58 * 240 + 1 }
   for x in [1.5, 2.3, 2.45] {
