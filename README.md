@@ -8,13 +8,6 @@ It's written in Stet, whose pages are experimental. It has been tried only in Ch
     stet test           # needs Chromium
     stet prove
 
-## Questions for the owner
-
-- **Must every piece be in the air in the flash?** A lamp or a table that has hooked itself round an end drum stays down, with anything that it clamps. That's about one show in 150. More rarely, a piece leaps and is knocked or spun back down before the flash. Both are left to the physics, so a long `stet test --for` can fail the test that asks for 10 cm of air. The alternative is to hoist everything for the photograph, without collisions.
-- **Should a drum kick what's just above it?** A drumhead reaches 2 cm, so that a rocking tower can't dodge its beat. So a leaning piece at rest can muffle, and be kicked by, a drum that it doesn't quite touch. The alternative is to need a real touch.
-- **Does "softens its kick" mean the drumhead, or the tower?** It's taken to mean the drumhead. On fifteen, a table across two drums jumps a fifth slower with a trunk on one end, but spins over twice as fast. The alternative is for drums that strike together to share one kick.
-- **May the wind-up for sixty be heard during fifty-nine?** It is, in the second half, since every jolt has to be heard approaching. The alternative is a warning that's only seen.
-
 ## How to play
 
 | To | Mouse | Touch | Keys |
@@ -29,8 +22,12 @@ It's written in Stet, whose pages are experimental. It has been tried only in Ch
 - A piece is lowered from where you hold it, so a trunk can go under a table.
 - The dial shows every beat to come. A drum strikes when its lamps are full, and its chevrons show how hard.
 - Slower drums kick harder, and so do drums that strike together. A drumhead kicks hardest at its middle, and 120 kg halves its kick.
+- A drumhead reaches 2 cm, both to kick and to be muffled, so a rocking tower can't dodge its beat.
+- Weight softens the drumhead, and not always the tower. Muffling one of several drums that strike together may tip a tower more, and that's your risk.
 - A piece weighs on whatever holds it up: more on a wider support, and more on the side where it's loaded. A wedged piece weighs on the pieces that grip it.
-- On sixty, everything on the drums also gets a fixed lift, so that no weight can hold a tower down.
+- No drum strikes on fifty-nine, and the wind-up for sixty is heard in its second half.
+- Sixty throws up every piece that stands on the drums, directly or through others, with a fixed lift as well as the kicks, so that no weight can hold a tower down.
+- Nothing is hoisted for the photograph. Such a piece may be down in the flash only if it's hooked round an end drum, is clamped by one that is, or has been knocked or spun back since it leapt.
 - Furniture that's still moving 15 seconds after the freeze ends is measured as it stands.
 - Your best height is kept in the browser, and the front page can be saved as a picture.
 
