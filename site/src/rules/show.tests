@@ -1,4 +1,5 @@
 import random
+import ./contacts { find_contacts }
 import ./helpers { energy }
 
 fn show_of(pieces: [Furniture]) -> Show { Show { seed: 0, waiting: pieces } }
@@ -83,37 +84,108 @@ test "a piece that topples off the end crashes once, and scores nothing" {
   expect show.phase() == :over and show.height == 0
 }
 
-test "however it's built, the tower is off the drums in the flash, and stays put until the thaw" (
-  seed: u8,
-  moves: [(i8, u8); 4],
-) {
-  set_time_limit(120s)
+// How far above the drums a piece's lowest point is in the flash, and how much height it was denied
+// by each thing that's allowed to keep it down. A piece that's clamped is being knocked back.
+data Leap { was_resting: Bool, air: F64, hooked: F64, knocked: F64, spun: F64 }
 
-  // Starting late keeps this quick, and leaves no time for the tower to fall down first.
-  var show = Show { seed, waiting: delivery(seed)[Int(seed) % 9..], ticks: 54 * 240 }
+// An exception excuses only the height that it cost, so even such a piece has to have been thrown.
+fn Leap.is_high_enough(self) -> Bool {
+  not @was_resting or @air + @hooked + max(@knocked, 0.0) + max(@spun, 0.0) > 0.1
+}
+
+// The drums stand rim to rim, so only a piece that's round an end drum can be below their heads.
+fn hangs_over_end(body: Body) -> Bool {
+  body.bounds.bottom < -0.01 and max(-body.bounds.left, body.bounds.right) > row_reach
+}
+
+fn meets_another(index: Int, bodies: [Body]) -> Bool {
+  find_contacts(bodies).any(contact => {
+    contact.against is :piece(other) and (contact.piece == index or other == index)
+  })
+}
+
+fn depth_below_center(body: Body) -> F64 { body.position.y - body.bounds.bottom }
+
+// Plays on to the flash, and follows each piece through its leap.
+fn leaps_in(edit show: Show) -> List<Leap> {
+  _ = run_until(edit show, finale_tick - 1)
+  resting = show.pile.bodies.map(body => body.motion.velocity.length() < 0.1)
+  _ = show.tick()
+  leaping = copy show.pile.bodies
+  var knocked = List.filled(leaping.size, 0.0)
+  while show.ticks < flash_tick {
+    (before, seconds_left) = (copy show.pile.bodies, F64(flash_tick - show.ticks) / 240.0)
+    _ = show.tick()
+    for index, body in show.pile.bodies {
+      if meets_another(index, before) or hangs_over_end(before[index]) {
+        in_free_flight = before[index].motion.velocity.y - 9.8 / 240.0
+        knocked[index] += (in_free_flight - body.motion.velocity.y) * seconds_left
+      }
+    }
+  }
+
+  List.filled_by(leaping.size, index => {
+    (was, now) = (leaping[index], show.pile.bodies[index])
+    Leap {
+      was_resting: resting[index],
+      air: now.bounds.bottom,
+      hooked: if hangs_over_end(was) { -was.bounds.bottom } else { 0.0 },
+      knocked: knocked[index],
+      spun: depth_below_center(now) - depth_below_center(was),
+    }
+  })
+}
+
+// Starting late keeps this quick, and leaves no time for the tower to fall down first. Each move is
+// the centimeters from the middle of the row, and the turns.
+fn late_tower(pieces: [Furniture], moves: [(i8, u8)]) -> Show {
+  var show = Show { ..show_of(pieces), ticks: 54 * 240 }
   for (x, turns) in moves {
     show.place(above(F64(x) / 100.0, turns: turns % 4))
     _ = run_until(edit show, show.arrival_tick)
   }
 
-  _ = run_until(edit show, finale_tick - 1)
-  resting = show.pile.bodies.map(body => body.motion.velocity.length() < 0.1)
-  _ = run_until(edit show, flash_tick)
-  for index, body in show.pile.bodies { expect body.bounds.bottom > 0.1 or not resting[index] }
+  show
+}
+
+test "a piece is off the drums in the flash unless it's held or sent back, and stays until the thaw" (
+  seed: u8,
+  moves: [(i8, u8); 4],
+) {
+  set_time_limit(120s)
+  var show = late_tower(delivery(seed)[Int(seed) % 9..], moves)
+  for leap in leaps_in(edit show) { expect leap.is_high_enough() }
   photographed = copy show.pile
   _ = run_until(edit show, thaw_tick)
   expect show.pile == photographed
 }
 
 test "a bed that a toppling trunk knocks back is still off the drums in the flash" {
-  var show = Show { ..show_of([:bed, :chair, :dresser, :trunk]), ticks: 54 * 240 }
-  for x in [-0.88, -0.26, 0.01, 0.43] {
-    show.place(above(x, turns: 1))
-    _ = run_until(edit show, show.arrival_tick)
-  }
+  var show = late_tower([:bed, :chair, :dresser, :trunk], [(-88, 1), (-26, 1), (1, 1), (43, 1)])
+  leaps = leaps_in(edit show)
+  expect leaps[0].was_resting and leaps[0].air < 0.1 and leaps[0].knocked > 0.1
+  expect leaps.all(leap => leap.air > 0.01 and leap.is_high_enough())
+}
 
-  _ = run_until(edit show, flash_tick)
-  expect show.pile.bodies.all(body => body.bounds.bottom > 0.01)
+test "a lamp that's hooked round an end drum may be down in the flash" {
+  var show = late_tower(delivery(8)[8..], [(25, 0), (-1, 1), (-6, 1), (1, 0)])
+  leaps = leaps_in(edit show)
+  expect leaps[3].was_resting and leaps[3].air < 0.0 and leaps[3].hooked > 0.5
+  expect leaps.all(leap => leap.is_high_enough())
+}
+
+test "a table that's clamped by a hooked bed may be down in the flash" {
+  var show = late_tower(delivery(227)[2..], [(-1, 1), (55, 1), (-67, 2), (-26, 0)])
+  leaps = leaps_in(edit show)
+  expect leaps[0].was_resting and leaps[0].air < 0.1 and leaps[2].hooked > 0.5
+  expect leaps.all(leap => leap.is_high_enough())
+}
+
+test "a trunk that stands alone on the four-drum is 10 cm up in the flash, and has no excuse" {
+  var show = late_tower([:trunk], [(0, 0)])
+  leap = leaps_in(edit show)[0]
+  expect leap.air > 0.1 and leap.is_high_enough()
+  expect not Leap { ..leap, air: 0.099 }.is_high_enough()
 }
 
 test "the score and the loads are measured after the landing" {
