@@ -1,0 +1,84 @@
+// Serves the built site on the loopback address, and runs each case in a fresh page of Chromium.
+import { spawn } from "node:child_process"
+import { once } from "node:events"
+import { mkdtemp, readFile, rm } from "node:fs/promises"
+import { createServer } from "node:http"
+import { tmpdir } from "node:os"
+import { join } from "node:path"
+
+const caseLimitMs = 180_000
+
+async function serve(site) {
+  const server = createServer(async (request, response) => {
+    const path = request.url === "/" ? "index.html" : request.url
+    const type = path.endsWith(".js") ? "text/javascript" : "text/html"
+    const body = await readFile(join(site, path)).catch(() => null)
+    response.writeHead(body ? 200 : 404, { "content-type": type }).end(body)
+  })
+  await once(server.listen(0, "127.0.0.1"), "listening")
+  return server
+}
+
+// Chromium ends by itself if this script does, since its pipe is then closed.
+function launch(profile) {
+  const flags = ["--headless", "--mute-audio", "--remote-debugging-pipe", `--user-data-dir=${profile}`]
+
+  // Chromium has no sandbox for root, and won't start as root unless it's told so.
+  if (process.getuid?.() === 0) flags.push("--no-sandbox")
+  const stdio = ["ignore", "ignore", "ignore", "pipe", "pipe"]
+  const child = spawn(process.env.CHROME_PATH ?? "chromium", flags, { stdio })
+  const replies = new Map()
+  let unread = ""
+  child.stdio[4].setEncoding("utf8").on("data", text => {
+    const messages = (unread + text).split("\0")
+    unread = messages.pop()
+    for (const message of messages.map(JSON.parse)) replies.get(message.id)?.(message)
+  })
+
+  const send = (method, params = {}, sessionId) => new Promise((resolve, reject) => {
+    const id = replies.size + 1
+    replies.set(id, ({ result, error }) => error ? reject(Error(error.message)) : resolve(result))
+    setTimeout(reject, caseLimitMs, Error(`${method} got no answer`)).unref()
+    child.stdio[3].write(JSON.stringify({ id, method, params, sessionId }) + "\0")
+  })
+  return { child, send }
+}
+
+async function runCase(send, url, source, { body, input }) {
+  const { browserContextId } = await send("Target.createBrowserContext")
+  const { targetId } = await send("Target.createTarget", { url: "about:blank", browserContextId })
+  const { sessionId } = await send("Target.attachToTarget", { targetId, flatten: true })
+  const tell = (method, params) => send(method, params, sessionId)
+  const screen = { width: 1200, height: 705, deviceScaleFactor: 0.25, mobile: false }
+  await tell("Emulation.setDeviceMetricsOverride", screen)
+  await tell("Page.enable")
+  await tell("Page.addScriptToEvaluateOnNewDocument", { source })
+  await tell("Page.navigate", { url })
+  const { exceptionDetails } = await tell("Runtime.evaluate", {
+    expression: `pageIsReady().then(() => (${body})(${JSON.stringify(input)}))`,
+    awaitPromise: true,
+    userGesture: true,
+  })
+  await send("Target.disposeBrowserContext", { browserContextId })
+  return exceptionDetails?.exception.description
+}
+
+// A case's body is sent to the page as text, so it sees hall.js and nothing of its own file.
+export async function runCases(cases) {
+  const source = await readFile(new URL("hall.js", import.meta.url), "utf8")
+  const server = await serve(process.env.SITE)
+  const profile = await mkdtemp(join(tmpdir(), "sixty-"))
+  const { child, send } = launch(profile)
+  try {
+    for (const each of cases) {
+      const failure = await runCase(send, `http://127.0.0.1:${server.address().port}/`, source, each)
+      console.log(failure ? `FAILED: ${each.title}\n  ${failure}` : `ok: ${each.title}`)
+      if (failure) process.exitCode = 1
+    }
+  } finally {
+    child.kill()
+    await once(child, "exit")
+    server.close()
+    await rm(profile, { recursive: true, force: true, maxRetries: 10 })
+  }
+}
