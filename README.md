@@ -5,7 +5,7 @@ A one-minute game on a 2D canvas. Five drummers strike every 2nd, 3rd, 4th, 5th 
 It's written in Stet, whose pages are experimental. It has been tried only in Chromium.
 
     stet run --watch    # serves it on port 8080, with Node 22.15 or later
-    stet test           # needs Chromium
+    stet test --scripts # needs Chromium
     stet prove
 
 ## How to play
@@ -50,11 +50,13 @@ The proofs are about the code in rules/, and say nothing of a call that panics o
 - Only tested: how a tower's weight is shared among the drums, that the drum's note gets quieter, shorter and duller, and the jump itself. On forty careless heaps, at rest and rocking, a trunk on top never lightens a drum, the slowest struck foot leaves within 5 cm/s of its muffled drumhead, and weight on a drum that strikes alone softens the jolt to every piece, in proportion to the kick. A rare wedged heap misses that 5 cm/s: the worst of 200 others was 10.
 - Not promised: that every tower moves less. Weight can shift a tower's pivot, and when drums strike together, muffling just one of them can tip or twist the tower more.
 
-It's also proved that no drum strikes on fifty-nine, that all five strike on sixty and on no other count, that nothing can be set down after that, that nothing moves during the freeze, and that the final height is measured as the curtain falls. Measuring it, the leap, the record, the newspaper and the controls are only tested. The tests check which notes are played, but not the sound that Web Audio makes of them, and nobody has listened to it.
+It's also proved that no drum strikes on fifty-nine, that all five strike on sixty and on no other count, that nothing can be set down after that, that nothing moves during the freeze, and that the final height is measured as the curtain falls. Measuring it, the leap, the record, the newspaper and the controls are only tested.
+
+**The sound is only tested.** The page tests check which notes are played for every drum. test/sound.mjs records the built page's output from Chromium's Web Audio, for the two-drum alone: on a fresh page its wind-up is heard, and then a louder strike, and under the piano that strike is quieter, shorter and duller. Nobody has listened to it.
 
 ## The code
 
-Everything is in site/src.
+The page is in site/src, and the scripts that listen to it are in test/.
 
 - rules/ has the game and its physics, with no vars or views. Begin at show.stet. conductor.stet turns the page's frames into the show's ticks.
 - paint/ draws the stage, and press/ makes the newspaper.

@@ -18,4 +18,31 @@ test("on a fresh page, the two-drum is heard winding up, and then striking loude
   expect(strike > 2 * windUp, `a louder strike, but its peak is ${strike} against ${windUp}`)
 })
 
+test("under the piano, the two-drum is quieter, shorter and duller", async () => {
+  async function strikeWithPianoAt(x, load) {
+    do await startOver(); while (!textOf(".waiting li").startsWith("piano"))
+    await setDown(x)
+    await wait(1.96)
+    expect(textOf(".loads li") === `Drum 2: ${load} kg`, `${load} kg on the two-drum`)
+    await wait(0.04)
+    const time = speaker.currentTime
+    await click("Mute")
+    await wait(2)
+    await click("Unmute")
+    return time
+  }
+
+  // Muting keeps later notes out of a strike's tail, and doesn't cut that short.
+  await click("Take the stage")
+  const times = [await strikeWithPianoAt(1.5, 0), await strikeWithPianoAt(-2.25, 110)]
+  const output = await recording()
+  const [bare, laden] = times.map(time => output.strikeAt(time))
+  const found = `, but got ${JSON.stringify({ bare, laden })}`
+
+  // Each margin is wider than what the other two changes bring about by themselves.
+  expect(laden.peak < 0.85 * bare.peak, "a quieter strike" + found)
+  expect(laden.seconds < 0.8 * bare.seconds, "a shorter strike" + found)
+  expect(laden.highShare < 0.7 * bare.highShare, "a duller strike" + found)
+})
+
 await runCases(cases)

@@ -58,6 +58,12 @@ async function setDown(x) {
   await settle()
 }
 
+async function startOver() {
+  await click("Pause")
+  await click("Start over")
+  await wait(0.2)
+}
+
 // The first piece goes on the five-drum and the six-drum, so it makes no noise before count five.
 async function beginShow() {
   await click("Take the stage")
@@ -123,6 +129,23 @@ class Recording {
   peak(from, to, channel = 0) {
     return this.samples(from, to, channel).reduce((most, it) => Math.max(most, Math.abs(it)), 0)
   }
+
+  // A strike's peak, the seconds that it takes to fall 40 dB from that, and the share of its energy
+  // that's above about 3 kHz.
+  strikeAt(time) {
+    const [samples, peak] = [this.samples(time, time + 1), this.peak(time, time + 1)]
+    const energy = values => values.reduce((sum, it) => sum + it * it, 0)
+    return {
+      peak,
+      seconds: samples.findLastIndex(it => Math.abs(it) > peak / 100) / sampleRate,
+      highShare: energy(highPass(highPass(highPass(samples)))) / energy(samples),
+    }
+  }
+}
+
+function highPass(samples) {
+  let low = 0
+  return samples.map(it => it - (low += 0.33 * (it - low)))
 }
 
 async function recording() {
