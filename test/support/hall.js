@@ -2,7 +2,7 @@
 // render the page's sound in step with them, so that a busy machine hears just what an idle one does.
 
 const sampleRate = 48000
-const longestRecording = 90
+const longestRecording = 150
 
 // Web Audio renders 128 samples at a time, and this is a whole number of those.
 const frameMs = 40
@@ -24,9 +24,9 @@ window.requestAnimationFrame = callback => awaitingFrame.push(callback)
 // Lets the page finish whatever it has begun.
 const settle = () => scheduler.postTask(() => {}, { priority: "background" })
 
-async function frame() {
-  clockMs += frameMs
-  await speaker?.render(frameMs)
+async function frame(ms = frameMs) {
+  clockMs += ms
+  await speaker?.render(ms)
   for (const callback of awaitingFrame.splice(0)) callback(clockMs)
   await settle()
 }
@@ -44,6 +44,21 @@ async function pageIsReady() {
 
 const textOf = selector => document.querySelector(selector)?.textContent
 const button = label => [...document.querySelectorAll("button")].find(it => it.textContent === label)
+
+const count = () => Number(textOf(".dial span"))
+const isPaused = () => Boolean(button("Carry on"))
+const isOver = () => Boolean(button("Encore"))
+const picture = () => document.querySelector(".stage").toDataURL()
+
+// Long frames keep this quick.
+async function playToScore() {
+  for (let frames = 0; frames < 500 && !isOver(); frames++) {
+    await frame(6 * frameMs)
+    expect(!isPaused(), `no pause, but the band is holding at ${count()}`)
+  }
+
+  expect(isOver(), `a score, but the count is ${count()}`)
+}
 
 async function click(label) {
   button(label).click()
@@ -73,7 +88,11 @@ async function beginShow() {
 
 // The sound
 
+const RealAudioContext = AudioContext
 let speaker = null
+
+// What the browser does when it's asked for sound: "agree", "refuse" or "ignore".
+let answer = "agree"
 
 window.AudioContext = class extends OfflineAudioContext {
   #state = "suspended"
@@ -92,6 +111,8 @@ window.AudioContext = class extends OfflineAudioContext {
 
   async resume() {
     await null
+    if (answer === "refuse") throw new DOMException("No sound for now", "InvalidStateError")
+    if (answer === "ignore") await new Promise(() => {})
     this.become("running")
   }
 
@@ -118,6 +139,56 @@ window.AudioContext = class extends OfflineAudioContext {
   }
 }
 
+// Every note that the page has started, with its time by the sound's clock and by the frames'.
+const notes = []
+
+function spyOn(type, method, spy) {
+  const real = type.prototype[method]
+  type.prototype[method] = function (...args) {
+    spy(this, ...args)
+    return real.apply(this, args)
+  }
+}
+
+// A wind-up and a strike are each known by the pitch of their main tone.
+function nameOf(pitch) {
+  for (const period of [2, 3, 4, 5, 6]) {
+    if (Math.abs(pitch - 1.8 * 588 / period) < 0.01) return `wind-up ${period}`
+    if (Math.abs(pitch - 1.1 * 588 / period) < 0.01) return `strike ${period}`
+  }
+}
+
+spyOn(AudioParam, "setValueAtTime", (param, value) => param.firstValue ??= value)
+for (const type of [OscillatorNode, AudioBufferSourceNode]) {
+  spyOn(type, "start", (source, time) => {
+    notes.push({ name: nameOf(source.frequency?.firstValue), time, clockMs })
+  })
+}
+
+// Has the browser stop the sound, and returns when it did so by the sound's clock.
+async function stopSound(state = "suspended") {
+  speaker.become(state)
+  await settle()
+  return speaker.currentTime
+}
+
+async function restoreSound() {
+  speaker.become("running")
+  await settle()
+}
+
+// Expects just these beats to have been played since the sound stopped at this time, with nothing
+// ahead of them at the output. Returns their notes.
+async function expectBeatsSince(time, names) {
+  const beats = notes.filter(note => note.name && note.time >= time)
+  const found = beats.map(note => note.name).join(", ")
+  expect(found === names.join(", "), `${names.join(", ")}, but got ${found}`)
+  const output = await recording()
+  expect(output.isSilent(time, beats[0].time), "nothing to be left over from before the stop")
+  expect(!output.isSilent(beats[0].time, beats.at(-1).time), "the wind-up to reach the output")
+  return beats
+}
+
 // Times are in seconds by the sound's clock.
 class Recording {
   constructor(buffer) { this.channels = [buffer.getChannelData(0), buffer.getChannelData(1)] }
@@ -129,6 +200,8 @@ class Recording {
   peak(from, to, channel = 0) {
     return this.samples(from, to, channel).reduce((most, it) => Math.max(most, Math.abs(it)), 0)
   }
+
+  isSilent(from, to) { return this.peak(from, to, 0) + this.peak(from, to, 1) === 0 }
 
   // A strike's peak, the seconds that it takes to fall 40 dB from that, and the share of its energy
   // that's above about 3 kHz.

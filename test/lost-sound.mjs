@@ -1,0 +1,125 @@
+#!/usr/bin/env node
+// Has the browser stop, withhold and restore the built page's sound.
+import { runCases } from "./support/chromium.mjs"
+
+const cases = []
+const test = (title, body, input) => cases.push({ title, body, input })
+
+for (const state of ["suspended", "interrupted"]) {
+  test(`the band holds when the sound is ${state}, and carries on with a wind-up`, async state => {
+    await beginShow()
+    await wait(3.2)
+    const before = picture()
+    const stopped = await stopSound(state)
+    await wait(10)
+    expect(textOf("dialog p") === "The band is holding at 3.", "the band to hold at 3")
+    expect(count() === 3 && picture() === before, "the count and the furniture to be unchanged")
+    await click("Carry on")
+    await wait(1)
+    await expectBeatsSince(stopped, ["wind-up 2", "wind-up 4", "strike 2", "strike 4"])
+  }, state)
+}
+
+test("a muted show goes on, and Unmute brings the sound back without what was missed", async () => {
+  await beginShow()
+  await wait(1)
+  await click("Mute")
+  await wait(2.2)
+  const stopped = await stopSound()
+  await wait(10)
+  expect(!isPaused() && count() === 13, "the show to have gone on to 13")
+  await click("Unmute")
+  await wait(1)
+  expect(!isPaused() && count() === 14, "the show to have gone on to 14")
+  await expectBeatsSince(stopped, ["wind-up 2", "strike 2"])
+})
+
+for (const moment of [19.72, 19.96]) {
+  test(`sound that comes back by itself at ${moment} gives the wind-up again`, async moment => {
+    await beginShow()
+    await wait(3.2)
+    answer = "refuse"
+    const stopped = await stopSound()
+    await wait(1)
+    expect(isPaused(), "a pause")
+    await click("Carry on")
+    await wait(moment - 3.2)
+    expect(!isPaused() && count() === 19, "the show to have gone on to 19")
+    await restoreSound()
+    await wait(0.4)
+    const drums = [2, 4, 5]
+    const names = [...drums.map(it => `wind-up ${it}`), ...drums.map(it => `strike ${it}`)]
+    const beats = await expectBeatsSince(stopped, names)
+    expect(beats[3].time - beats[2].time >= 0.125, "the strikes to wait for their wind-up")
+  }, moment)
+}
+
+test("the rest of a fanfare that was cut off isn't played at the encore", async () => {
+  await beginShow()
+  await playToScore()
+  await frame()
+  const stopped = await stopSound()
+  await wait(1)
+  await click("Encore")
+  await wait(1)
+  expect((await recording()).isSilent(stopped, stopped + 1), "silence before the first piece")
+})
+
+for (const lack of ["has no Web Audio", "can't open its sound", "ignores requests", "refuses"]) {
+  test(`a show is played to its score without a pause in a browser that ${lack}`, async lack => {
+    if (lack === "has no Web Audio") delete window.AudioContext
+    if (lack === "can't open its sound") {
+      window.AudioContext = function () { throw new DOMException("No device", "NotSupportedError") }
+    }
+
+    answer = lack === "refuses" ? "refuse" : "ignore"
+    await beginShow()
+    await playToScore()
+  }, lack)
+}
+
+test("the moment that sound takes to start is no loss", async () => {
+  answer = "ignore"
+  await beginShow()
+  await wait(1)
+  await restoreSound()
+  await wait(1.2)
+  expect(!isPaused() && count() === 2, "the show to have gone on to 2")
+  await expectBeatsSince(0, ["wind-up 2", "strike 2"])
+})
+
+// This one runs in real time, so it waits for each thing and doesn't say when it must happen.
+test("the browser's own context is heard, pauses the show, and is heard again", async () => {
+  let meter
+  window.AudioContext = class extends RealAudioContext {
+    get destination() { return meter ??= new AnalyserNode(this, { fftSize: 2048 }) }
+  }
+
+  function isAudible() {
+    const samples = new Float32Array(meter.fftSize)
+    meter.getFloatTimeDomainData(samples)
+    return samples.some(it => Math.abs(it) > 0.03)
+  }
+
+  async function playUntil(condition, what) {
+    for (let frames = 0; frames < 500; frames++) {
+      await frame()
+      await new Promise(done => setTimeout(done, frameMs))
+      if (condition()) return
+    }
+
+    expect(false, what)
+  }
+
+  await beginShow()
+  await playUntil(isAudible, "to hear the band")
+  await meter.context.suspend()
+  await frame()
+  expect(isPaused(), "a pause")
+  await click("Carry on")
+  await playUntil(() => !isAudible(), "the sound to run again")
+  await playUntil(isAudible, "to hear the band again")
+  expect(!isPaused(), "no second pause")
+})
+
+await runCases(cases)
