@@ -139,7 +139,7 @@ window.AudioContext = class extends OfflineAudioContext {
   }
 }
 
-// Every note that the page has started, with its time by the sound's clock and by the frames'.
+// Every note that the page has started, with its time by the sound's clock.
 const notes = []
 
 function spyOn(type, method, spy) {
@@ -161,7 +161,7 @@ function nameOf(pitch) {
 spyOn(AudioParam, "setValueAtTime", (param, value) => param.firstValue ??= value)
 for (const type of [OscillatorNode, AudioBufferSourceNode]) {
   spyOn(type, "start", (source, time) => {
-    notes.push({ name: nameOf(source.frequency?.firstValue), time, clockMs })
+    notes.push({ name: nameOf(source.frequency?.firstValue), time, state: source.context.state })
   })
 }
 
