@@ -6,6 +6,8 @@ import ./voices { Note }
 pub port Speaker {
   // A browser allows sound only after a click or a key press, so call this from one.
   switch_on()
+
+  // A note is dropped if the sound is stopped, and cut off for good if the sound stops.
   play(note: Note)
 }
 
@@ -26,12 +28,34 @@ pub WebAudio is Speaker {
 
 fn open_output() {
   if @output is not none or not window.supports("AudioContext") { return }
-  context = AudioContext()
+  context = AudioContext() catch _ {
+    Log.line("The browser wouldn't open its sound.")
+    return
+  }
 
-  // The compressor keeps five drums at once from clipping.
+  @output = Output { context, mixer: new_mixer(context), noise: white_noise(context) }
+}
+
+// The compressor keeps five drums at once from clipping.
+fn new_mixer(context: AudioContext) -> AudioNode {
   mixer = context.create_dynamics_compressor()
   mixer.connect(context.destination)
-  @output = Output { context, mixer, noise: white_noise(context) }
+  mixer
+}
+
+// The sound's clock stops with it, so the notes that were under way would go on when it came back.
+// They're left behind with the old mixer.
+task drop_stopped_notes {
+  run while @output is not none
+
+  context = @output?.context else return
+  loop {
+    _ = await context.next_statechange()
+    if context.state is not :running and edit @output is some(stopped) {
+      stopped.mixer.disconnect()
+      stopped.mixer = new_mixer(context)
+    }
+  }
 }
 
 // A phone suspends the page's sound during a call, and may not bring it back by itself.
@@ -53,6 +77,7 @@ fn white_noise(context: AudioContext) -> AudioBuffer {
 
 fn sound(note: Note) {
   Output { context, mixer, noise } = @output else return
+  if context.state is not :running { return }
   start = context.current_time + note.delay
   end = start + note.attack + note.decay
   muffler = BiquadFilterNode(context, type: :lowpass, frequency: note.brightness)
