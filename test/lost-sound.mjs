@@ -78,6 +78,44 @@ for (const lack of ["has no Web Audio", "can't open its sound", "ignores request
   }, lack)
 }
 
+test("a browser that takes the sound away as soon as it's given pauses the show once", async () => {
+  await beginShow()
+  await wait(1.96)
+  await stopSound()
+  await frame()
+  await click("Carry on")
+  await wait(0.08)
+  await stopSound()
+  await playToScore()
+})
+
+test("a muted show isn't held up by sound that flickers", async () => {
+  await beginShow()
+  await click("Mute")
+  for (let flickers = 0; flickers < 30; flickers++) {
+    await stopSound()
+    await restoreSound()
+    await wait(0.08)
+  }
+
+  expect(!isPaused() && count() === 2, "the show to have gone on to 2")
+})
+
+test("a flash that fell due in the frame before the sound came back isn't heard", async () => {
+  await beginShow()
+  await click("Mute")
+  while (count() < 59) await frame(6 * frameMs)
+  await stopSound()
+  answer = "ignore"
+  await click("Unmute")
+  while (count() < 60) await frame()
+  await wait(0.2)
+  await restoreSound()
+  await frame(6 * frameMs)
+  expect(document.querySelector(".hall.frozen"), "the flash to have gone off")
+  expect(notes.length === 2, "no note but the two of the first piece's knock")
+})
+
 test("the moment that sound takes to start is no loss", async () => {
   answer = "ignore"
   await beginShow()

@@ -3,6 +3,7 @@ import ./camera { Camera }
 import ./hand { Hand }
 import ./rules/conductor { Conductor, longest_frame_ms, seconds_to_strike }
 import ./rules/geometry { Point }
+import ./rules/hearing { Hearing }
 import ./rules/pile { ticks_per_second }
 import ./rules/show { Cue, Show }
 import ./saved
@@ -21,6 +22,7 @@ pub type Mode = poster | playing | paused
 pub var mode = Mode.poster
 pub var show = Show(0)
 var conductor = Conductor()
+var hearing = Hearing()
 pub var hand = Hand()
 var wants_hurry = false
 pub var is_new_best = false
@@ -44,7 +46,19 @@ task repeat_wind_up {
   @conductor.interrupt()
 }
 
+// Notices what the browser has done to the sound, and returns whether that's unchanged. A button
+// that makes the sound wanted calls this first, so that an earlier loss doesn't pause the show.
+fn follow_sound() -> Bool {
+  stretch = Speaker.stretch()
+  if stretch == @hearing.stretch { return true }
+  is_wanted = @is_running and not saved.is_muted
+  if @hearing.notice(stretch, is_wanted) { pause() }
+  if stretch is not none and is_wanted { @conductor.interrupt() }
+  false
+}
+
 pub fn start() {
+  _ = follow_sound()
   Speaker.switch_on()
   @show = Show(Random.below(1_000_000))
   @conductor = Conductor()
@@ -59,8 +73,15 @@ pub fn pause() {
 }
 
 pub fn resume() {
+  _ = follow_sound()
   Speaker.switch_on()
   if @mode == :paused { @mode = :playing }
+}
+
+pub fn toggle_sound() {
+  _ = follow_sound()
+  if saved.is_muted { Speaker.switch_on() }
+  saved.toggle_sound()
 }
 
 pub fn toggle_hurry() {
@@ -86,12 +107,17 @@ pub fn place() {
 
 // Lets this much time pass, on a stage of this size in pixels.
 pub fn advance(ms: Size, width: F64, height: F64) {
-  seconds = F64(min(ms, longest_frame_ms)) / 1000.0
+  played_ms = min(ms, longest_frame_ms)
+  seconds = F64(played_ms) / 1000.0
   frame_tower(seconds, width, height)
+  is_sound_steady = follow_sound()
   if not @is_running { return }
+  if is_sound_steady { @hearing.play_for(played_ms) }
   @hand.advance(seconds, @camera)
   for cue in @conductor.advance(edit @show, ms, @tick_rate) {
-    sound(cue)
+    // If the sound has only just come back, a cue may have fallen due without it. A wind-up is for
+    // what's still to come.
+    if is_sound_steady or cue is :wind_up(_) { sound(cue) }
     if cue is :curtain { @is_new_best = saved.note_score(@show.height) }
   }
 }

@@ -7,11 +7,14 @@ pub port Speaker {
   // A browser allows sound only after a click or a key press, so call this from one.
   switch_on()
 
+  // A number for this unbroken stretch of sound, or none while there's no sound.
+  stretch() -> Int?
+
   // A note is dropped if the sound is stopped, and cut off for good if the sound stops.
   play(note: Note)
 }
 
-data Output { context: AudioContext, mixer: AudioNode, noise: AudioBuffer }
+data Output { context: AudioContext, mixer: AudioNode, noise: AudioBuffer, stops: Int = 0 }
 
 var output: Output? = none
 
@@ -23,7 +26,14 @@ pub WebAudio is Speaker {
     wake_output()
   }
 
+  fn stretch(self) -> Int? { running_output()?.stops }
+
   fn play(self, note: Note) { sound(note) }
+}
+
+fn running_output() -> Output? {
+  open = try @output
+  if open.context.state is :running { open } else { none }
 }
 
 fn open_output() {
@@ -54,6 +64,7 @@ task drop_stopped_notes {
     if context.state is not :running and edit @output is some(stopped) {
       stopped.mixer.disconnect()
       stopped.mixer = new_mixer(context)
+      stopped.stops += 1
     }
   }
 }
@@ -76,8 +87,7 @@ fn white_noise(context: AudioContext) -> AudioBuffer {
 }
 
 fn sound(note: Note) {
-  Output { context, mixer, noise } = @output else return
-  if context.state is not :running { return }
+  Output { context, mixer, noise, .. } = running_output() else return
   start = context.current_time + note.delay
   end = start + note.attack + note.decay
   muffler = BiquadFilterNode(context, type: :lowpass, frequency: note.brightness)

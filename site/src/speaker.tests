@@ -5,6 +5,7 @@ type QuietSpeaker {}
 
 QuietSpeaker is Speaker {
   fn switch_on(self) {}
+  fn stretch(self) -> Int? { 0 }
   fn play(self, _note: Note) {}
 }
 

@@ -19,7 +19,7 @@ pub view Toolbar() {
       </Tool>
       <button on.click={play.pause()}><Icon name={icons.pause}/>"Pause"</button>
     }
-    <Tool on.use={saved.toggle_sound()}>
+    <Tool on.use={play.toggle_sound()}>
       if saved.is_muted {
         <Icon name={icons.volume_x}/>"Unmute"
       } else {
