@@ -56,7 +56,7 @@ for (const moment of [19.72, 19.96]) {
 
 test("the rest of a fanfare that was cut off isn't played at the encore", async () => {
   await beginShow()
-  await playToScore()
+  await playUntil(isOver)
   await frame()
   const stopped = await stopSound()
   await wait(1)
@@ -74,7 +74,7 @@ for (const lack of ["has no Web Audio", "can't open its sound", "ignores request
 
     answer = lack === "refuses" ? "refuse" : "ignore"
     await beginShow()
-    await playToScore()
+    await playUntil(isOver)
   }, lack)
 }
 
@@ -86,8 +86,20 @@ test("a browser that takes the sound away as soon as it's given pauses the show 
   await click("Carry on")
   await wait(0.08)
   await stopSound()
-  await playToScore()
+  await playUntil(isOver)
 })
+
+// A page that's out of sight has no frames in which to notice a loss.
+for (const [before, after] of [["Pause", "Carry on"], ["Pause", "Start over"], ["Mute", "Unmute"]]) {
+  test(`a loss between ${before} and ${after} doesn't pause the show`, async ([before, after]) => {
+    await beginShow()
+    await click(before)
+    await stopSound()
+    await click(after)
+    await wait(0.2)
+    expect(!isPaused() && speaker.state === "running", "the show to go on, with its sound")
+  }, [before, after])
+}
 
 test("a muted show isn't held up by sound that flickers", async () => {
   await beginShow()
@@ -104,11 +116,11 @@ test("a muted show isn't held up by sound that flickers", async () => {
 test("a flash that fell due in the frame before the sound came back isn't heard", async () => {
   await beginShow()
   await click("Mute")
-  while (count() < 59) await frame(6 * frameMs)
+  await playUntil(() => count() === 59)
   await stopSound()
   answer = "ignore"
   await click("Unmute")
-  while (count() < 60) await frame()
+  await playUntil(() => count() === 60, frameMs)
   await wait(0.2)
   await restoreSound()
   await frame(6 * frameMs)
@@ -139,7 +151,7 @@ test("the browser's own context is heard, pauses the show, and is heard again", 
     return samples.some(it => Math.abs(it) > 0.03)
   }
 
-  async function playUntil(condition, what) {
+  async function listenUntil(condition, what) {
     for (let frames = 0; frames < 500; frames++) {
       await frame()
       await new Promise(done => setTimeout(done, frameMs))
@@ -150,13 +162,13 @@ test("the browser's own context is heard, pauses the show, and is heard again", 
   }
 
   await beginShow()
-  await playUntil(isAudible, "to hear the band")
+  await listenUntil(isAudible, "to hear the band")
   await meter.context.suspend()
   await frame()
   expect(isPaused(), "a pause")
   await click("Carry on")
-  await playUntil(() => !isAudible(), "the sound to run again")
-  await playUntil(isAudible, "to hear the band again")
+  await listenUntil(() => !isAudible(), "the sound to run again")
+  await listenUntil(isAudible, "to hear the band again")
   expect(!isPaused(), "no second pause")
 })
 

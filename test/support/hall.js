@@ -50,14 +50,13 @@ const isPaused = () => Boolean(button("Carry on"))
 const isOver = () => Boolean(button("Encore"))
 const picture = () => document.querySelector(".stage").toDataURL()
 
-// Long frames keep this quick.
-async function playToScore() {
-  for (let frames = 0; frames < 500 && !isOver(); frames++) {
-    await frame(6 * frameMs)
+// Plays without a pause, in long frames unless it's told otherwise, since that's quick.
+async function playUntil(condition, ms = 6 * frameMs) {
+  for (let frames = 0; !condition(); frames++) {
+    expect(frames < 500, `the show to get on, but the count is ${count()}`)
+    await frame(ms)
     expect(!isPaused(), `no pause, but the band is holding at ${count()}`)
   }
-
-  expect(isOver(), `a score, but the count is ${count()}`)
 }
 
 async function click(label) {
