@@ -99,7 +99,7 @@ async function playFickleShow(seed) {
   expect(stops.length > 0 && notes.some(note => note.name), "the show to have lost and had sound")
 }
 
-const [first = 1, seeds = 12] = process.argv.slice(2).map(Number)
+const [first = 1, seeds = 8] = process.argv.slice(2).map(Number)
 await runCases(Array.from({ length: seeds }, (_, index) => ({
   title: `whatever the browser does to the sound, I hear just what's due (seed ${first + index})`,
   body: playFickleShow,

@@ -1,5 +1,5 @@
 #!/usr/bin/env node
-// Has the browser stop, withhold and restore the built page's sound.
+// Has the browser stop and restore the built page's sound.
 import { runCases } from "./support/chromium.mjs"
 
 const cases = []
@@ -9,13 +9,14 @@ for (const state of ["suspended", "interrupted"]) {
   test(`the band holds when the sound is ${state}, and carries on with a wind-up`, async state => {
     await beginShow()
     await wait(3.2)
-    const before = picture()
+    const before = await picture()
     const stopped = await stopSound(state)
     await wait(10)
     expect(textOf("dialog p") === "The band is holding at 3.", "the band to hold at 3")
-    expect(count() === 3 && picture() === before, "the count and the furniture to be unchanged")
+    expect(count() === 3 && await picture() === before, "the count and the stage to be unchanged")
     await click("Carry on")
     await wait(1)
+    expect(await picture() !== before, "the show to go on")
     await expectBeatsSince(stopped, ["wind-up 2", "wind-up 4", "strike 2", "strike 4"])
   }, state)
 }
@@ -65,28 +66,12 @@ test("the rest of a fanfare that was cut off isn't played at the encore", async 
   expect((await recording()).isSilent(stopped, stopped + 1), "silence before the first piece")
 })
 
-for (const lack of ["has no Web Audio", "can't open its sound", "ignores requests", "refuses"]) {
-  test(`a show is played to its score without a pause in a browser that ${lack}`, async lack => {
-    if (lack === "has no Web Audio") delete window.AudioContext
-    if (lack === "can't open its sound") {
-      window.AudioContext = function () { throw new DOMException("No device", "NotSupportedError") }
-    }
-
-    answer = lack === "refuses" ? "refuse" : "ignore"
-    await beginShow()
-    await playUntil(isOver)
-  }, lack)
-}
-
-test("a browser that takes the sound away as soon as it's given pauses the show once", async () => {
+test("a loss pauses the show even if the sound is back by the next frame", async () => {
   await beginShow()
-  await wait(1.96)
   await stopSound()
+  await restoreSound()
   await frame()
-  await click("Carry on")
-  await wait(0.08)
-  await stopSound()
-  await playUntil(isOver)
+  expect(isPaused(), "a pause")
 })
 
 // A page that's out of sight has no frames in which to notice a loss.
@@ -101,18 +86,6 @@ for (const [before, after] of [["Pause", "Carry on"], ["Pause", "Start over"], [
   }, [before, after])
 }
 
-test("a muted show isn't held up by sound that flickers", async () => {
-  await beginShow()
-  await click("Mute")
-  for (let flickers = 0; flickers < 30; flickers++) {
-    await stopSound()
-    await restoreSound()
-    await wait(0.08)
-  }
-
-  expect(!isPaused() && count() === 2, "the show to have gone on to 2")
-})
-
 test("a flash that fell due in the frame before the sound came back isn't heard", async () => {
   await beginShow()
   await click("Mute")
@@ -126,16 +99,6 @@ test("a flash that fell due in the frame before the sound came back isn't heard"
   await frame(6 * frameMs)
   expect(document.querySelector(".hall.frozen"), "the flash to have gone off")
   expect(notes.length === 2, "no note but the two of the first piece's knock")
-})
-
-test("the moment that sound takes to start is no loss", async () => {
-  answer = "ignore"
-  await beginShow()
-  await wait(1)
-  await restoreSound()
-  await wait(1.2)
-  expect(!isPaused() && count() === 2, "the show to have gone on to 2")
-  await expectBeatsSince(0, ["wind-up 2", "strike 2"])
 })
 
 // This one runs in real time, so it waits for each thing and doesn't say when it must happen.

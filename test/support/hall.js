@@ -40,6 +40,22 @@ async function pageIsReady() {
   await wait(0.2)
 }
 
+// Painting is most of a frame's time, so it's left out except for a picture.
+let isPainting = false
+for (const method of ["fill", "fillRect", "fillText", "stroke", "clip"]) {
+  const paint = CanvasRenderingContext2D.prototype[method]
+  CanvasRenderingContext2D.prototype[method] = function (...args) {
+    if (isPainting) paint.apply(this, args)
+  }
+}
+
+async function picture() {
+  isPainting = true
+  await frame(0)
+  isPainting = false
+  return document.querySelector(".stage").toDataURL()
+}
+
 // The player
 
 const textOf = selector => document.querySelector(selector)?.textContent
@@ -48,7 +64,6 @@ const button = label => [...document.querySelectorAll("button")].find(it => it.t
 const count = () => Number(textOf(".dial span"))
 const isPaused = () => Boolean(button("Carry on"))
 const isOver = () => Boolean(button("Encore"))
-const picture = () => document.querySelector(".stage").toDataURL()
 
 // Plays without a pause, in long frames unless it's told otherwise, since that's quick.
 async function playUntil(condition, ms = 6 * frameMs) {
@@ -123,7 +138,7 @@ window.AudioContext = class extends OfflineAudioContext {
 
   // As in a browser, the sound's clock moves only while the sound is running.
   async render(ms) {
-    if (this.#state !== "running") return
+    if (this.#state !== "running" || ms === 0) return
     this.#renderedMs += ms
     const reached = super.suspend((this.#renderedMs * sampleRate / 1000 - 1) / sampleRate)
     if (this.#recording) super.resume()
