@@ -4,8 +4,8 @@ A one-minute game on a 2D canvas. Five drummers strike every 2nd, 3rd, 4th, 5th 
 
 It's written in Stet, whose pages are experimental. It has been tried only in Chromium.
 
-    stet run --watch    # serves it on port 8080, with Node 22.15 or later
-    stet test --scripts # needs Chromium
+    stet run --watch       # serves it on port 8080, with Node 22.15 or later
+    stet test --scripts    # needs Chromium
     stet prove
 
 ## How to play
@@ -31,6 +31,14 @@ It's written in Stet, whose pages are experimental. It has been tried only in Ch
 - Furniture that's still moving 15 seconds after the freeze ends is measured as it stands.
 - Your best height is kept in the browser, and the front page can be saved as a picture.
 
+### If the browser stops the sound
+
+- An unmuted show pauses, as it does when you leave the window. A muted show goes on.
+- Carry on and Unmute each ask for the sound again. If there's none to be had, the show runs to its end without it.
+- One loss pauses the show once at most, and the moment that sound takes to start is no loss. After such a pause, the sound counts as back once the band has played a quarter of a second with it. If it stops again sooner, that's the same loss.
+- A note that falls due while the sound is stopped is never played, and nor is the rest of one that was cut off.
+- If the sound comes back during a wind-up, that wind-up is given again, and its strike waits for it.
+
 ## The rules that it keeps
 
 The proofs are about the code in rules/, and say nothing of a call that panics or never ends. None says what's drawn, what comes out of the speaker, where a piece is set down, or how furniture moves once it's disturbed. No rule below relies on a check at run time.
@@ -39,7 +47,7 @@ The proofs are about the code in rules/, and say nothing of a call that panics o
 - Proved of the count: each strike is announced half a count ahead, and again as it lands. No count is announced at any other time, none is skipped, and a show can't end by itself before its last beat.
 - Proved of the furniture: a tick does at most one step of the physics, and then one jolt if a beat lands. That jolt is by the very beat that's handed to the page, with the loads as they're weighed at that moment. A wind-up has the loads that the gauges show, so a piece that's set down after it still muffles the strike. Setting a piece down moves no other, and gives it no speed.
 - Proved of the frames, for any length and tempo: a strike lands at least 125 ms after the frame that gave out its wind-up, by the frames' own clock. After an interruption, or a sudden stall of half a second, the wind-up is given again and the strike waits for it. The band waits for nothing else, though a frame plays at most 250 ms. The compiler checks that the page has no other way to move the count on.
-- Only tested: that the page draws and sounds those warnings for every drum; that it counts a pause, unmuting and a change of tempo as interruptions; and that a step of the physics doesn't shove furniture which is already moving. In the air a piece feels only gravity and drag. In sixteen careless shows, between strikes and new pieces, no tick adds 3 joules, and the furniture never has a joule more than its most in the half second before. None of 320 jams gains any energy.
+- Only tested: that the page draws and sounds those warnings for every drum; that it counts a pause, unmuting, the sound's return and a change of tempo as interruptions; and that a step of the physics doesn't shove furniture which is already moving. In the air a piece feels only gravity and drag. In sixteen careless shows, between strikes and new pieces, no tick adds 3 joules, and the furniture never has a joule more than its most in the half second before. None of 320 jams gains any energy.
 
 **An undisturbed stack stays perfectly still.**
 - Proved: a tick leaves a resting stack exactly as it was, whatever the other stacks and drums are doing, unless another piece touches it or it's on a drum that strikes. No touch is ever found between things whose bounding boxes are more than 3 cm apart.
@@ -50,15 +58,20 @@ The proofs are about the code in rules/, and say nothing of a call that panics o
 - Only tested: how a tower's weight is shared among the drums, that the drum's note gets quieter, shorter and duller, and the jump itself. On forty careless heaps, at rest and rocking, a trunk on top never lightens a drum, the slowest struck foot leaves within 5 cm/s of its muffled drumhead, and weight on a drum that strikes alone softens the jolt to every piece, in proportion to the kick. A rare wedged heap misses that 5 cm/s: the worst of 200 others was 10.
 - Not promised: that every tower moves less. Weight can shift a tower's pivot, and when drums strike together, muffling just one of them can tip or twist the tower more.
 
-It's also proved that no drum strikes on fifty-nine, that all five strike on sixty and on no other count, that nothing can be set down after that, that nothing moves during the freeze, and that the final height is measured as the curtain falls. Measuring it, the leap, the record, the newspaper and the controls are only tested.
+It's also proved that no drum strikes on fifty-nine, that all five strike on sixty and on no other count, that nothing can be set down after that, that nothing moves during the freeze, and that the final height is measured as the curtain falls. Measuring it, the leap, the record, the newspaper and the controls are only tested. The leap's test asks for 10 cm of air in the flash under each piece that was at rest, less whatever height it lost by being hooked, clamped, knocked or spun.
 
-**The sound is only tested.** The page tests check which notes are played for every drum. test/sound.mjs records the built page's output from Chromium's Web Audio, for the two-drum alone: on a fresh page its wind-up is heard, and then a louder strike, and under the piano that strike is quieter, shorter and duller. Nobody has listened to it.
+**Where there's sound, you hear each beat coming, and hear that weight has muffled it.**
+- Only tested: the page tests check which notes are played. test/sound.mjs records what Chromium's Web Audio makes of them, for the two-drum alone. On a fresh page its wind-up is heard, and then a louder strike, and under the piano that strike is quieter, shorter and duller. Nobody has listened to it.
+
+**You never hear a note that fell due while the sound was stopped, and no browser keeps you from finishing by withholding it.**
+- Proved of the decision to pause: it's taken just when sound that was running is lost, in an unmuted show, and the band has played 250 ms with unbroken sound since the last such pause, if there was one. So silence, and sound that's starting, never call for it.
+- Only tested: what the page tells that decision about the browser, the show and the time, the pause itself, asking for the sound again, dropping notes, and playing to the score without sound. test/lost-sound.mjs and test/withheld-sound.mjs have the chosen cases, and test/fickle-sound.mjs draws eight shows. The rendering is Chromium's own, but in all but one case the test decides when the sound stops and starts. It hasn't been tried on a phone.
 
 ## The code
 
 The page is in site/src, and the scripts that listen to it are in test/.
 
-- rules/ has the game and its physics, with no vars or views. Begin at show.stet. conductor.stet turns the page's frames into the show's ticks.
+- rules/ has the game and its physics, with no vars or views. Begin at show.stet. conductor.stet turns the page's frames into the show's ticks, and hearing.stet decides when lost sound pauses it.
 - paint/ draws the stage, and press/ makes the newspaper.
 - play.stet holds the state. stage.stet has the frame loop and the pointer, and app.stet puts the views together.
 - voices.stet turns the rules' cues into notes, which speaker.stet plays.
