@@ -18,9 +18,10 @@ It's written in Stet, whose pages are experimental. It has been tried only in Ch
 | Triple the tempo, until count 57 | Hurry | Hurry | H |
 | Pause | Pause | Pause | P or Escape |
 
-- The first piece starts the count, and each of the others arrives a count after the last was set down. Every show has the same pieces, partly shuffled.
+- The playbill offers an **Opening night**, which has deadlines and critics, and a **Rehearsal**, which has neither. Encore and Start over repeat the same kind, and the result and the Interval card lead back to the playbill.
+- Every show has the same pieces, partly shuffled, and the first piece starts the count. In a Rehearsal, each of the others comes to hand a count after the last was set down, and a fallen piece is gone for good.
 - A piece is lowered from where you hold it, so a trunk can go under a table.
-- The dial shows every beat to come. A drum strikes when its lamps are full, and its chevrons show how hard.
+- The dial shows every beat to come, and the words under it name the drums that strike next. A drum strikes when its lamps are full, and its chevrons show how hard.
 - Slower drums kick harder, and so do drums that strike together. A drumhead kicks hardest at its middle, and 120 kg halves its kick.
 - A drumhead reaches 2 cm, both to kick and to be muffled, so a rocking tower can't dodge its beat.
 - Weight softens the drumhead, and not always the tower. Muffling one of several drums that strike together may tip a tower more, and that's your risk.
@@ -29,7 +30,27 @@ It's written in Stet, whose pages are experimental. It has been tried only in Ch
 - Sixty throws up every piece that stands on the drums, directly or through others, with a fixed lift as well as the kicks, so that no weight can hold a tower down.
 - Nothing is hoisted for the photograph. Such a piece may be down in the flash only if it's hooked round an end drum, is clamped by one that is, or has been knocked or spun back since it leapt.
 - Furniture that's still moving 15 seconds after the freeze ends is measured as it stands.
-- Your best height is kept in the browser, and the front page can be saved as a picture.
+- Your best height in each kind of show is kept in the browser, and the front page can be saved as a picture. A record from before there were two kinds is the Rehearsal's.
+
+### Opening night
+
+Deliveries:
+- The first piece has no deadline. The others arrive on 1, 7, 11, 13, 17, 19, 23, 29, 31, 37, 41 and 43, which the dial marks.
+- Pieces come to hand in order of arrival, upright, and never sooner than a count after the last was set down or withdrawn.
+- A piece that isn't down six counts after it arrived is withdrawn. A drag that was holding it sets nothing down, though one that began after the withdrawal can set down the next.
+- Hurry switches off whenever a piece comes to hand, and none of that piece's time goes by at the hurried tempo. As with any change of tempo, a wind-up that's under way is given again.
+- Arrivals and withdrawals make no sound.
+- A pause stops a piece's time. After Carry on you can set it down at once, except by a second click on the spot where that button was, which is taken for a double click.
+
+Lost property:
+- A piece joins it when it's withdrawn or reaches the orchestra pit. Ties go in the order of the original delivery.
+- On 47, 49 and 53, the piece that has been there longest arrives again, like any other. A piece that joins on that very count is in time. If there's nothing there, that turn is gone.
+
+The critics:
+- They read the standing height as the drums strike on 12, 20 and 30, and again a count later, before any strike. The lower reading is the mark.
+- A mark of at least 3.00 m on 12 earns a star, as does 5.00 m on 20, and 7.00 m on 30. A score of at least 9.00 m earns a fourth. Each star stands by itself, and is never taken back.
+- Their next target is a line across the stage, and the camera pulls back to keep it in view. After the mark for 30, it's the score's 9.00 m.
+- The best height and the most stars are kept separately, each from any show that reached its curtain. The front page prints the stars once the curtain has fallen.
 
 ### If the browser stops the sound
 
