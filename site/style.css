@@ -111,7 +111,7 @@ dialog.placard > * { margin: 0 }
 .spoke path { stroke: #f7ecd230; stroke-linecap: round }
 .spoke.next path { stroke: #f7ecd250; stroke-width: 9 }
 .spoke.past { opacity: 0.25 }
-.prompt { font-weight: bold }
+.prompt { align-content: center; min-height: 2lh; font-weight: bold }
 
 .placard .height { font-size: 2.4em; font-weight: bold; line-height: 1.1; white-space: nowrap }
 .waiting { display: grid; gap: 0.35em; margin: 0.4em 0 0; padding: 0; list-style: none }

@@ -10,7 +10,7 @@ test "the dial waits for the first piece, and then shows which drums are next" {
   expect tab.count(css(".spoke circle")) == 30 + 20 + 15 + 12 + 10
   click_at(tab, 0.0, 3.0)
   wait(4500ms)
-  expect text_of(tab, ".dial span") == "4" and tab.is_visible("Next: one drum")
+  expect text_of(tab, ".dial span") == "4" and tab.is_visible("Next: the five-drum")
   expect tab.attribute(css(".next circle"), "fill") == "#62b8f0"
   expect tab.attribute(css(".spoke.next"), "transform") == "rotate(30)"
 }

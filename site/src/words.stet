@@ -1,5 +1,5 @@
 // What the page says about the count and the tower.
-import ./rules/drums { last_count, striking_on }
+import ./rules/drums { Drum, last_count, striking_on }
 import ./rules/show { Phase }
 
 pub fn meters(centimeters: Int) -> Text {
@@ -11,17 +11,16 @@ pub fn prompt(phase: Phase, count: Int) -> Text {
   match phase {
     :ready => "Set down a piece to start the count"
     :building if count == last_count - 1 => "Hush. Next, all five."
-    :building => "Next: {drummers_on(striking_on(count + 1).size)}"
+    :building => "Next: {named(striking_on(count + 1))}"
     :leaping | :frozen => "Sixty!"
     :falling => "Down it comes"
     :over => "All is still"
   }
 }
 
-table drummers_on(drums: Int) -> Str {
-  0    => "silence"
-  1    => "one drum"
-  2    => "two drums"
-  3    => "three drums!"
-  else => "four drums!"
+fn named(drums: [Drum]) -> Text {
+  var names = drums.map(drum => "{drum.name}-drum")
+  last = names.pop() else return "silence"
+  if names.is_empty() { return "the {last}" }
+  "the {names.join(", ")} and {last}{if drums.size > 2 { "!" } else { "" }}"
 }
