@@ -12,7 +12,7 @@ import ./words { meters }
 const pieces_shown = 3
 
 pub view Tally() {
-  live waiting = play.show.waiting
+  live waiting = play.show.deliveries.waiting.map(arrival => arrival.piece.kind)
 
   <section class="placard tally">
     <div>

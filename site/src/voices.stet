@@ -30,6 +30,7 @@ pub fn notes_for(cue: Cue, lead: F64) -> List<Note> {
     :crash => crash
     :flash => flashbulb
     :curtain => fanfare()
+    :hand(_) => []
   }
 }
 

@@ -1,10 +1,10 @@
+import ../rules/furniture { delivery }
 import ../rules/geometry { point }
 import ../rules/show { Hold }
 
 test "the reporter notes what's in the air, what's on top and what was lost" {
   // This delivery opens with the table, which is set down so far out that it falls.
-  seed =
-    List.filled_by(20, n => n).first_where(n => Show(n).waiting[..2] == [:dining_table, :piano])
+  seed = List.filled_by(20, n => n).first_where(n => delivery(n)[..2] == [:dining_table, :piano])
   var show = Show(seed else panic("one order in six begins that way"))
   for x in [2.5, -1.0, -1.0] {
     show.place(Hold { at: point(x, 9.0) })

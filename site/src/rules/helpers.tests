@@ -5,6 +5,7 @@ import ./furniture { Furniture, delivery }
 import ./geometry { point }
 import ./lowering { set_down, stacked }
 import ./pile { Pile, ticks_per_second }
+import ./show { Cue, Hold, Show }
 
 // Stacks the pieces all at once, and expects whatever happens next to be over in half a minute.
 pub fn settled(pieces: [(Furniture, F64)]) -> Pile {
@@ -38,4 +39,27 @@ pub fn energy(pile: Pile) -> F64 {
     per_kilogram = 9.8 * body.position.y + velocity.dot(velocity) / 2.0
     F64(body.kind.kilograms) * per_kilogram + body.inertia * spin * spin / 2.0
   })
+}
+
+// The order of the ticket's first case.
+pub const trunk_first: List<Furniture> = [
+  :trunk, :dining_table, :piano, :wardrobe, :dresser, :bed, :chair, :trunk, :ladder, :stepladder,
+  :clock, :chair, :lamp,
+]
+
+// Plays on to this count, which may have a fraction, or to the curtain if that comes first.
+pub fn play_to(edit show: Show, count: F64) -> List<Cue> {
+  var cues = List<Cue>()
+  while F64(show.ticks) < (count * 240.0).round() and show.phase() is not :ready | :over {
+    cues.append(show.tick())
+  }
+
+  cues
+}
+
+// Plays on to this count, and lowers the piece in hand from high above `x`.
+pub fn place_on(edit show: Show, count: F64, x: F64) {
+  _ = play_to(edit show, count)
+  expect show.in_hand() is not none
+  show.place(Hold { at: point(x, 30.0) })
 }

@@ -2,6 +2,7 @@
 import math { pi }
 import ./body { Body, Motion }
 import ./contacts { bearing_contacts }
+import ./deliveries { Change, Deliveries }
 import ./drums { Drum, Kilograms, last_count, row_reach }
 import ./furniture { Furniture, delivery }
 import ./geometry { Point, point }
@@ -23,8 +24,13 @@ const thaw_tick = flash_tick + 5 * ticks_per_second
 // A tower that's still rocking by now is measured as it stands.
 const last_tick = thaw_tick + 15 * ticks_per_second
 
-const delivery_ticks = ticks_per_count
 const hop_ticks = ticks_per_count * 3 / 4
+
+// A rehearsal has no deadlines, no lost property and no critics.
+pub table ShowKind | title: Str {
+  opening_night    | "Opening night"
+  rehearsal        | "Rehearsal"
+}
 
 pub type Phase = ready | building | leaping | frozen | falling | over
 
@@ -32,15 +38,21 @@ pub type Phase = ready | building | leaping | frozen | falling | over
 pub data Hold { at: Point, turns: Int = 0 }
 
 // Something that the audience should hear or see at this moment.
-pub type Cue = wind_up(Beat) | beat(Beat) | knock(Furniture) | crash | flash | curtain
+pub type Cue =
+  | wind_up(Beat)
+  | beat(Beat)
+  | knock(Furniture)
+  | crash
+  | flash
+  | curtain
+  | hand(Change)
 
 pub type Show {
   pub readonly seed: Int,
+  pub readonly kind: ShowKind,
   pub readonly pile: Pile = Pile(),
   pub readonly ticks: Int = 0,
-  // These are yet to be set down, and the first is next.
-  pub readonly waiting: List<Furniture>,
-  arrival_tick: Int = 0,
+  pub readonly deliveries: Deliveries,
   pub readonly last_beat: Beat = Beat {},
   // These two are what the gauges show. Heights are in centimeters.
   pub readonly loads: [Kilograms; 5] = [0; 5],
@@ -52,7 +64,18 @@ pub type Show {
   // A show can't end while a beat is still to come.
   claim if @is_over { @ticks > thaw_tick }
 
-pub fn Show.new(seed: Int) -> Show { Show { seed, waiting: delivery(seed) } }
+pub fn Show.new(seed: Int, kind: ShowKind = :rehearsal) -> Show {
+  Show.with_order(delivery(seed), kind, seed: seed)
+}
+
+pub fn Show.with_order(order: [Furniture], kind: ShowKind, seed: Int = 0) -> Show {
+  deliveries = match kind {
+    :opening_night => Deliveries.one_by_one(order)
+    :rehearsal => Deliveries.all_at_once(order)
+  }
+
+  Show { seed, kind, deliveries }
+}
 
 pub fn Show.count(self) -> Int { min(@ticks / ticks_per_count, last_count) }
 
@@ -78,8 +101,8 @@ pub fn Show.phase(self) -> Phase {
 }
 
 pub fn Show.in_hand(self) -> Furniture? {
-  if @ticks < @arrival_tick or @ticks >= finale_tick { return none }
-  @waiting.first()
+  if @ticks >= finale_tick { return none }
+  @deliveries.in_hand(@ticks)?.piece.kind
 }
 
 // The piece in hand, where it's held. It can't be carried past the ends of the row.
@@ -103,9 +126,8 @@ pub fn Show.place(edit self, hold: Hold) {
   claim @ticks == old @ticks and @is_over == old @is_over
 
   body = @landing(hold) else return
+  @deliveries.set_down(@ticks, @pile.bodies.size)
   @pile.add(body)
-  _ = @waiting.remove(0)
-  @arrival_tick = @ticks + delivery_ticks
 }
 
 pub spec fn is_strike(tick: Int) -> Bool {
@@ -184,8 +206,12 @@ pub fn Show.tick(edit self) -> List<Cue> {
   phase = @phase()
   if phase is :ready | :over { return [] }
   @ticks += 1
-  if phase is :frozen { return [] }
-  var cues = step_aloud(edit @pile)
+  var cues = List<Cue>()
+  if phase is not :frozen { cues = step_aloud(edit @pile) }
+  if @kind is :opening_night and @deliveries.advance(@ticks) is some(change) {
+    cues.push(:hand(change))
+  }
+
   if phase is :building { cues.append(@keep_time()) }
   if @ticks == flash_tick { cues.push(:flash) }
   if phase is :falling and (@pile.is_still() or @ticks >= last_tick) {

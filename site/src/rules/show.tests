@@ -2,7 +2,7 @@ import random
 import ./contacts { find_contacts }
 import ./helpers { energy }
 
-fn show_of(pieces: [Furniture]) -> Show { Show { seed: 0, waiting: pieces } }
+fn show_of(pieces: [Furniture]) -> Show { Show.with_order(pieces, :rehearsal) }
 
 fn above(x: F64, turns: Int = 0) -> Hold { Hold { at: point(x, 30.0), turns } }
 
@@ -142,7 +142,7 @@ fn late_tower(pieces: [Furniture], moves: [(i8, u8)]) -> Show {
   var show = Show { ..show_of(pieces), ticks: 54 * 240 }
   for (x, turns) in moves {
     show.place(above(F64(x) / 100.0, turns: turns % 4))
-    _ = run_until(edit show, show.arrival_tick)
+    _ = run_until(edit show, show.deliveries.hand_tick)
   }
 
   show
@@ -189,10 +189,10 @@ test "a trunk that stands alone on the four-drum is 10 cm up in the flash, and h
 }
 
 test "the score and the loads are measured after the landing" {
-  var show = Show { ..show_of([:dining_table, :ladder, :clock]), ticks: 58 * 240 + 1 }
-  for x in [1.5, 2.3, 2.45] {
+  var show = Show { ..show_of([]), ticks: 58 * 240 + 1 }
+  for (kind, x) in [(Furniture.dining_table, 1.5), (:ladder, 2.3), (:clock, 2.45)] {
+    show.deliveries = Deliveries.all_at_once([kind])
     show.place(above(x))
-    show.arrival_tick = 0
   }
 
   _ = run_until(edit show, last_tick)
