@@ -1,6 +1,7 @@
+import random
 import ./geometry { point }
 import ./helpers { place_on, play_to, trunk_first }
-import ./show { Hold, Show }
+import ./show { Cue, Hold, Show }
 
 fn opening_night() -> Show {
   var show = Show.with_order(trunk_first, :opening_night)
@@ -68,4 +69,226 @@ test "case 8: in a rehearsal, the second piece can be kept until 59.5" {
   expect not play_to(edit show, 59.5).any(cue => cue is :hand(_))
   place_on(edit show, 59.5, 0.0)
   expect show.pile.bodies.map(body => body.kind) == [:trunk, :dining_table]
+}
+
+fn numbers(pieces: [Piece]) -> List<Int> { pieces.map(piece => piece.number) }
+
+test "case 1: the three pieces that were lost first come back, and are withdrawn again" {
+  var show = opening_night()
+  _ = play_to(edit show, 46.0)
+  expect show.deliveries.forecast(46)
+    == Forecast { count: 47, piece: Piece { number: 1, kind: :dining_table } }
+  _ = play_to(edit show, 49.0)
+  expect show.deliveries.waiting.map(it => it.deadline) == [53 * 240, 55 * 240]
+  expect turns_in_hand(edit show, 60)
+    == [(:dining_table, 50.0, 53.0), (:piano, 54.0, 55.0), (:wardrobe, 56.0, 59.0)]
+  expect numbers(show.deliveries.lost_property) == [4, 5, 6, 7, 8, 9, 10, 11, 12, 1, 2, 3]
+  expect show.deliveries.forecast(53) is none
+}
+
+// What the player does with a piece, and what becomes of it. These are in half counts: how long
+// it's held at first and if it comes back, and when it reaches the pit if it's on the stage then.
+data Fate { held: Int = 1, held_again: Int = 1, falls: Int? = none }
+
+fn Fate.held_for(self, is_back: Bool) -> Int {
+  if is_back { @held_again } else { @held }
+}
+
+// For each half count: the piece in hand, all that have arrived, and lost property.
+data Scene { in_hand: Int?, waiting: List<Int>, lost: List<Int> }
+
+// Plays the deliveries alone, with no furniture to move.
+fn scenes_of(fates: [Fate]) -> List<Scene> {
+  var deliveries = Deliveries.one_by_one(trunk_first), scenes = List<Scene>()
+  var bodies: List<Int> = [0], in_pit: List<Bool> = [false]
+  deliveries.set_down(0, 0)
+  for half in 1..=130 {
+    tick = half * 120
+    for body, placed in bodies {
+      if fates[placed].falls == half { in_pit[body] = true }
+    }
+
+    _ = deliveries.advance(tick, in_pit)
+    in_hand = deliveries.in_hand(tick)?.piece.number
+    waiting = deliveries.waiting.map(it => it.piece.number)
+    scenes.push(Scene { in_hand, waiting, lost: numbers(deliveries.lost_property) })
+    number = in_hand else continue
+    is_back = (deliveries.waiting[0].deadline else 0) > 49 * 240
+    if tick == deliveries.hand_tick + fates[number].held_for(is_back) * 120 {
+      deliveries.set_down(tick, bodies.size)
+      bodies.push(number)
+      in_pit.push(false)
+    }
+  }
+
+  scenes
+}
+
+fn scene_on(scenes: [Scene], count: Int) -> Scene { scenes[2 * count - 1] }
+
+test "case 4: a piece in the pit comes back once, and a turn with nothing lost is gone" {
+  var fates = List.filled(13, Fate {})
+  (chair, ladder) = (6, 8)
+  fates[chair].falls = 50
+  fates[ladder] = Fate { falls: 100, held_again: 99 }
+  scenes = scenes_of(fates)
+  expect scene_on(scenes, 24).lost.is_empty() and scene_on(scenes, 25).lost == [chair]
+  expect scene_on(scenes, 47) == Scene { in_hand: chair, waiting: [chair], lost: [] }
+  expect scene_on(scenes, 49) == Scene { in_hand: none, waiting: [], lost: [] }
+  expect scene_on(scenes, 52) == Scene { in_hand: none, waiting: [], lost: [ladder] }
+  expect scene_on(scenes, 53) == Scene { in_hand: ladder, waiting: [ladder], lost: [] }
+  expect scenes[116].in_hand == ladder
+  expect scene_on(scenes, 59) == Scene { in_hand: none, waiting: [], lost: [ladder] }
+}
+
+test "case 4: a piece that's withdrawn on 49 arrives again on 49" {
+  var fates = List.filled(13, Fate {})
+  fates[12] = Fate { held: 99, held_again: 99 }
+  scenes = scenes_of(fates)
+  expect scene_on(scenes, 47) == Scene { in_hand: 12, waiting: [12], lost: [] }
+  expect scene_on(scenes, 49) == Scene { in_hand: none, waiting: [12], lost: [] }
+  expect scenes[98..109].map(it => it.in_hand) == [none] + List.filled(10, some(12))
+  expect scene_on(scenes, 55) == Scene { in_hand: none, waiting: [], lost: [12] }
+}
+
+test "pieces that are lost at the same moment join in the order of the original delivery" {
+  // The table is withdrawn and comes back, so it's set down after the lamp.
+  var deliveries = Deliveries.one_by_one(trunk_first), bodies = 0
+  for count in 0..55 {
+    _ = deliveries.advance(count * 240, List.filled(bodies, false))
+    if deliveries.in_hand(count * 240) is some(it) and not (1 <= count < 13 or count >= 49) {
+      expect it.piece.number != 2
+      deliveries.set_down(count * 240, bodies)
+      bodies += 1
+    }
+  }
+
+  expect deliveries.on_stage.last()?.piece.number == 1 and deliveries.lost_property.is_empty()
+  expect deliveries.advance(55 * 240, List.filled(bodies, true)) == :withdrawal
+  expect numbers(deliveries.lost_property) == List.filled_by(13, number => number)
+}
+
+// The ticket's words, with a place for each piece. Times are in half counts.
+type Whereabouts = due(Int) | arrived(Int) | staged | lost(Int)
+
+fn oldest_first(places: [Whereabouts], since: fn(Whereabouts) -> Int?) -> List<Int> {
+  List
+    .filled_by(13, number => number)
+    .filter(number => since(places[number]) is not none)
+    .sorted_by(number => (since(places[number]) else 0, number))
+}
+
+fn arrived_in(places: [Whereabouts]) -> List<Int> {
+  oldest_first(places, place => if place is :arrived(half) { some(half) } else { none })
+}
+
+fn lost_in(places: [Whereabouts]) -> List<Int> {
+  oldest_first(places, place => if place is :lost(half) { some(half) } else { none })
+}
+
+fn modeled_scenes(fates: [Fate]) -> List<Scene> {
+  var places: List<Whereabouts> = [:staged], scenes = List<Scene>(), emptied = 0, held = 0
+  for count in [1, 7, 11, 13, 17, 19, 23, 29, 31, 37, 41, 43] { places.push(:due(2 * count)) }
+  for half in 1..=130 {
+    for number, edit place in places {
+      if place == :due(half) { place = :arrived(half) }
+      if place == :staged and fates[number].falls == half { place = :lost(half) }
+      if place == :arrived(half - 12) { (place, emptied, held) = (:lost(half), half, 0) }
+    }
+
+    if half is 94 | 98 | 106 and lost_in(places).first() is some(number) {
+      places[number] = :arrived(half)
+    }
+
+    in_hand = if half >= emptied + 2 { arrived_in(places).first() } else { none }
+    scenes.push(Scene { in_hand, waiting: arrived_in(places), lost: lost_in(places) })
+    number = in_hand else continue
+    if held < fates[number].held_for(places[number] is :arrived(at) and at >= 94) {
+      held += 1
+    } else {
+      (places[number], emptied, held) = (:staged, half, 0)
+    }
+  }
+
+  scenes
+}
+
+test "whatever I set down and whatever falls, the deliveries agree with a plain model" (seed: Int) {
+  // A piece often falls just as another does, or is withdrawn, or is due back.
+  var generator = random.new(seed)
+  (slowness, clumsiness) = (1 + generator.below(16), generator.float())
+  fates = List.filled_by(13, _ => {
+    half = if generator.below(2) == 0 { 2 + 4 * generator.below(30) } else { generator.below(130) }
+    falls = if generator.float() < clumsiness { some(half) } else { none }
+    Fate { held: generator.below(slowness), held_again: generator.below(slowness), falls }
+  })
+
+  expect scenes_of(fates) == modeled_scenes(fates)
+}
+
+// The pieces that the books have on the stage are just the bodies that aren't in the pit.
+fn expect_each_piece_in_one_place(show: Show) {
+  books = show.deliveries
+  placed = books.on_stage.map(it => it.piece)
+  everywhere = books.to_come + books.waiting.map(it => it.piece) + placed + books.lost_property
+  expect everywhere.sorted_by(piece => piece.number) == books.pieces and books.pieces.size == 13
+  expect placed.map(piece => piece.kind)
+    == show.pile.bodies.filter(body => not body.is_lost()).map(body => body.kind)
+}
+
+test "in a careless show, no piece is doubled or vanishes, and the forecast comes true" {
+  set_time_limit(120s)
+  seed = each(0..4)
+  var show = Show(seed, kind: :opening_night), generator = random.new(seed), crashes = 0
+  place_on(edit show, 0.0, 2.5)
+  while show.phase() != :over {
+    if generator.below(400) == 0 {
+      show.place(Hold { at: point(generator.normal() * 3.0, 30.0) })
+    }
+
+    forecast = show.deliveries.forecast(show.count())
+    crashes += show.tick().count(cue => cue is :crash)
+    expect_each_piece_in_one_place(show)
+    if forecast is some(it) and it.count == show.count() and it.piece is some(piece) {
+      expect show.deliveries.waiting.last() == Arrival { piece, deadline: show.ticks + 6 * 240 }
+    }
+  }
+
+  expect crashes > 0
+}
+
+fn heard(cues: [Cue]) -> List<Cue> { cues.filter(cue => cue is not :hand(_)) }
+
+test "the same pieces, set down at the same places and moments, behave alike in a rehearsal" {
+  set_time_limit(120s)
+  seed = each(0..4)
+  var night = Show(seed, kind: :opening_night), generator = random.new(seed)
+  var moves = List<(Int, Hold)>(), cues = List<Cue>()
+  while night.phase() != :over {
+    if night.in_hand() is not none and generator.below(1100) == 0 {
+      hold = Hold { at: point(generator.normal() * 2.0, 30.0), turns: generator.below(4) }
+      moves.push((night.ticks, hold))
+      night.place(hold)
+    }
+
+    cues.append(night.tick())
+  }
+
+  var rehearsal = Show.with_order(night.pile.bodies.map(body => body.kind), :rehearsal)
+  var rehearsed = List<Cue>()
+  for (tick, hold) in moves {
+    rehearsed.append(play_to(edit rehearsal, F64(tick) / 240.0))
+    rehearsal.place(hold)
+  }
+
+  rehearsed.append(play_to(edit rehearsal, 99.0))
+  expect cues.has(:hand(:withdrawal)) and heard(cues) == rehearsed
+  expect night.pile == rehearsal.pile and night.height == rehearsal.height
+}
+
+test "case 8: in a rehearsal, nothing comes back from the pit" {
+  var show = Show.with_order([:dining_table], :rehearsal)
+  place_on(edit show, 0.0, 2.5)
+  expect play_to(edit show, 46.0).has(:crash)
+  expect turns_in_hand(edit show, 59).is_empty() and show.in_hand() is none
 }

@@ -208,8 +208,9 @@ pub fn Show.tick(edit self) -> List<Cue> {
   @ticks += 1
   var cues = List<Cue>()
   if phase is not :frozen { cues = step_aloud(edit @pile) }
-  if @kind is :opening_night and @deliveries.advance(@ticks) is some(change) {
-    cues.push(:hand(change))
+  if @kind is :opening_night {
+    in_pit = @pile.bodies.map(body => body.is_lost())
+    if @deliveries.advance(@ticks, in_pit) is some(change) { cues.push(:hand(change)) }
   }
 
   if phase is :building { cues.append(@keep_time()) }
