@@ -2,6 +2,7 @@
 import math { pi }
 import ./body { Body, Motion }
 import ./contacts { bearing_contacts }
+import ./critics { Critics, Review }
 import ./deliveries { Change, Deliveries }
 import ./drums { Drum, Kilograms, last_count, row_reach }
 import ./furniture { Furniture, delivery }
@@ -53,6 +54,7 @@ pub type Show {
   pub readonly pile: Pile = Pile(),
   pub readonly ticks: Int = 0,
   pub readonly deliveries: Deliveries,
+  pub readonly critics: Critics = Critics(),
   pub readonly last_beat: Beat = Beat {},
   // These two are what the gauges show. Heights are in centimeters.
   pub readonly loads: [Kilograms; 5] = [0; 5],
@@ -98,6 +100,10 @@ pub fn Show.phase(self) -> Phase {
   if @ticks < finale_tick { return :building }
   if @ticks < flash_tick { return :leaping }
   if @ticks < thaw_tick { :frozen } else { :falling }
+}
+
+pub fn Show.next_review(self) -> Review? {
+  if @kind is :opening_night { @critics.next_review() } else { none }
 }
 
 pub fn Show.in_hand(self) -> Furniture? {
@@ -217,6 +223,7 @@ pub fn Show.tick(edit self) -> List<Cue> {
   if @ticks == flash_tick { cues.push(:flash) }
   if phase is :falling and (@pile.is_still() or @ticks >= last_tick) {
     @read_gauges()
+    if @kind is :opening_night { @critics.read_score(@height) }
     @is_over = true
     cues.push(:curtain)
   }
@@ -237,6 +244,7 @@ fn Show.keep_time(edit self) -> List<Cue> {
   }
 
   if into_count != 0 { return [] }
+  if @kind is :opening_night { @critics.read(@count(), @height) }
   if @ticks == finale_tick { @height_at_sixty = @height }
   @last_beat = Beat { count: @count(), loads: @loads }
   @pile.jolt(@last_beat)
