@@ -66,7 +66,13 @@
   text-transform: uppercase;
 }
 
-.playbill { position: absolute; top: 45%; left: 1.2em; width: 18.5em; translate: 0 -50% }
+.playbill, .programme { position: absolute; top: 48%; width: 18.5em; translate: 0 -50% }
+.playbill { left: 1.2em }
+.programme { right: 1.2em }
+.programme strong { color: var(--red) }
+.offers, .exits { display: grid; gap: 0.6em }
+.offer { display: grid; align-content: start }
+.offer button + p { margin-top: 0.3em }
 .playbill h1 { font-size: 2.3em; font-weight: bold; line-height: 1 }
 .playbill h1 span { display: block; color: var(--red); font-size: 1.6em; font-style: italic }
 
@@ -170,11 +176,10 @@ dialog.placard > * { margin: 0 }
 /* An upright window has no room at the sides, so the placards go in a band above the stage. */
 @media (max-aspect-ratio: 5 / 4) {
   .hall { --band: 9.6em; font-size: clamp(12px, min(3.7vw, 1.9vh), 20px) }
-  .hall.poster { --band: 22em }
   .stage { top: var(--band); height: calc(100% - var(--band) - 2.6rem) }
   .placard { padding: 0.9em 1.1em }
 
-  .playbill, .result, .count, .tally {
+  .result, .count, .tally {
     inset: 0 0 auto;
     align-content: center;
     align-items: center;
@@ -185,7 +190,15 @@ dialog.placard > * { margin: 0 }
     box-shadow: none;
   }
 
-  .playbill, .result { padding-inline: max(1.1em, 50% - 15em) }
+  /* The playbill takes what height its words need, and the stage has the rest. */
+  .hall.poster { display: flex; flex-direction: column; padding-bottom: 2.6rem }
+  .poster .stage { position: static; flex: 1; order: 1; height: 0 }
+  .playbill, .programme { position: static; gap: 0.4em; width: auto; translate: none }
+  .programme { margin-top: -2px; box-shadow: none; font-size: 0.9em }
+  .offers { grid-template-columns: 1fr 1fr }
+  .offer p { font-size: 0.9em }
+
+  .playbill, .programme, .result { padding-inline: max(1.1em, 50% - 15em) }
   .playbill h1 span { display: inline; font-size: 1em }
 
   .count { right: 57%; justify-items: center; gap: 0.2em; padding: 0.6em }
@@ -202,6 +215,7 @@ dialog.placard > * { margin: 0 }
   .result { grid-template-columns: 1fr 1fr }
   .result .height { font-size: 2em }
   .result .verdict { font-size: 0.9em }
+  .exits { grid-column: 1 / -1; grid-template-columns: auto auto auto }
   .result button { min-height: 0; padding: 0.4em; font-size: 1em }
 
   .newspaper.aside { top: calc(var(--band) + 23vw); left: 17vw; width: 30vw }

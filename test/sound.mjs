@@ -33,7 +33,7 @@ test("under the piano, the two-drum is quieter, shorter and duller", async () =>
   }
 
   // Muting keeps later notes out of a strike's tail, and doesn't cut that short.
-  await click("Take the stage")
+  await click("Rehearsal")
   const times = [await strikeWithPianoAt(1.5, 0), await strikeWithPianoAt(-2.25, 110)]
   const output = await recording()
   const [bare, laden] = times.map(time => output.strikeAt(time))

@@ -26,7 +26,7 @@ task pause_when_away {
 
 view Page() {
   <main
-    class="hall light {play.mode.name} {play.phase.name}"
+    class="hall light {play.mode.name} {play.phase.name} {play.show.kind.name}"
     on.keydown={keys.press(event)}
     on.keyup={keys.release(event)}
   >

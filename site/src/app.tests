@@ -14,7 +14,7 @@ test "the stage fills the window, with a red curtain at its side" {
 test "on a phone, nothing covers the stage or runs off the side" {
   tab = open_tab("/")
   tab.resize(360, 700)
-  tab.click("Take the stage")
+  tab.click("Rehearsal")
   stage = tab.bounding_box(css(".stage"))
   for placard in tab.bounding_boxes(css(".placard")) {
     expect placard.y + placard.height <= stage.y

@@ -12,9 +12,9 @@ pub fn open_hall() -> BrowserTab {
 
 // Random numbers repeat in tests, so a first show always opens with the table, the piano and a
 // trunk.
-pub fn take_stage() -> BrowserTab {
+pub fn take_stage(kind: Str = "Rehearsal") -> BrowserTab {
   tab = open_hall()
-  tab.click("Take the stage")
+  tab.click(kind)
   wait(400ms)
   tab
 }

@@ -5,7 +5,7 @@ import ./rules/conductor { Conductor, longest_frame_ms, seconds_to_strike }
 import ./rules/geometry { Point }
 import ./rules/hearing { Hearing }
 import ./rules/pile { ticks_per_second }
-import ./rules/show { Cue, Show }
+import ./rules/show { Cue, Show, ShowKind }
 import ./saved
 import ./speaker { Speaker }
 import ./voices { notes_for }
@@ -30,6 +30,7 @@ pub var camera = Camera(1.0, 1.0, lowest_ceiling, 1.0)
 var ceiling = lowest_ceiling
 
 pub live phase = @show.phase()
+pub live is_opening_night = @show.kind == :opening_night
 pub live count = @show.count()
 pub live is_under_way = @mode != :poster and @phase != :over
 pub live is_running = @is_under_way and @mode == :playing
@@ -57,14 +58,19 @@ fn follow_sound() -> Bool {
   false
 }
 
-pub fn start() {
+pub fn start(kind: ShowKind) {
   _ = follow_sound()
   Speaker.switch_on()
-  @show = Show(Random.below(1_000_000))
+  @show = Show(Random.below(1_000_000), kind: kind)
   @conductor = Conductor()
   @hand = Hand()
   @wants_hurry = false
   @mode = :playing
+}
+
+pub fn return_to_playbill() {
+  @show = Show(0)
+  @mode = :poster
 }
 
 pub fn pause() {
@@ -118,7 +124,7 @@ pub fn advance(ms: Size, width: F64, height: F64) {
     // If the sound has only just come back, a cue may have fallen due without it. A wind-up is for
     // what's still to come.
     if is_sound_steady or cue is :wind_up(_) { sound(cue) }
-    if cue is :curtain { @is_new_best = saved.note_score(@show.height) }
+    if cue is :curtain { @is_new_best = saved.note_score(@show) }
   }
 }
 

@@ -1,12 +1,13 @@
 // The cards that explain the game: one before the show, and one while it's paused.
 import widgets/dialog
 import ./play
+import ./rules/show { ShowKind }
 import ./saved
 import ./stage { focus_stage }
-import ./words { meters }
+import ./words { meters, stars_out_of_four }
 
-pub fn raise_curtain() {
-  play.start()
+pub fn raise_curtain(kind: ShowKind) {
+  play.start(kind)
   focus_stage()
 }
 
@@ -24,10 +25,39 @@ pub view Playbill() {
       "Weight muffles a drum."
     </p>
     <p><strong>"On sixty all five strike. You score the height that's still standing."</strong></p>
-    <button class="primary" autofocus on.click={raise_curtain()}>"Take the stage"</button>
-    <Instructions/>
-    if saved.best > 0 { <p>"House record: {meters(saved.best)}"</p> }
+    <div class="offers">
+      for kind in ShowKind.all { <Offer kind={kind}/> }
+    </div>
   </section>
+  <section class="placard programme">
+    <p>
+      <strong>"Opening night: "</strong>
+      "pieces arrive on the silent counts, and each has to be down six counts later. "
+      "Late and fallen ones go to lost property, which sends one back on 47, 49 and 53."
+    </p>
+    <p>
+      <strong>"The critics "</strong>
+      "give a star for 3 m on twelve, 5 m on twenty and 7 m on thirty, if it's still there a count "
+      "later, and a fourth for a score of 9 m."
+    </p>
+    <p><strong>"Rehearsal: "</strong>"no deadlines, no lost property and no critics."</p>
+    <Instructions/>
+  </section>
+}
+
+view Offer(kind: ShowKind) {
+  live is_first = kind == :opening_night
+  live has_record = saved.best(kind) > 0 or (@is_first and saved.most_stars > 0)
+
+  <div class="offer {kind.name}">
+    <button class.primary={@is_first} autofocus={@is_first} on.click={raise_curtain(kind)}>
+      {kind.title}
+    </button>
+    if @has_record {
+      <p>"House record: {meters(saved.best(kind))}"</p>
+      if @is_first { <p>"Best: {stars_out_of_four(saved.most_stars)}"</p> }
+    }
+  </div>
 }
 
 pub view Interval() {
@@ -40,7 +70,8 @@ pub view Interval() {
     <h2>"Interval"</h2>
     <p>"The band is holding at {play.count}."</p>
     <button class="primary" autofocus on.click={carry_on()}>"Carry on"</button>
-    <button on.click={raise_curtain()}>"Start over"</button>
+    <button on.click={raise_curtain(play.show.kind)}>"Start over"</button>
+    <button on.click={play.return_to_playbill()}>"Playbill"</button>
     <Instructions/>
   </dialog.Dialog>
 }

@@ -17,11 +17,14 @@ pub view Result() {
       <p>"Before the leap: {meters(play.show.height_at_sixty)}"</p>
       if play.is_new_best {
         <p class="eyebrow">"A new house record!"</p>
-      } else if saved.best > 0 {
-        <p>"House record: {meters(saved.best)}"</p>
+      } else if saved.best(play.show.kind) > 0 {
+        <p>"House record: {meters(saved.best(play.show.kind))}"</p>
       }
     </div>
-    <button class="primary" autofocus on.click={raise_curtain()}>"Encore"</button>
-    <button on.click={await save_front_page()}>"Save the front page"</button>
+    <div class="exits">
+      <button class="primary" autofocus on.click={raise_curtain(play.show.kind)}>"Encore"</button>
+      <button on.click={await save_front_page()}>"Save the front page"</button>
+      <button on.click={play.return_to_playbill()}>"Playbill"</button>
+    </div>
   </section>
 }

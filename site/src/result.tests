@@ -47,7 +47,7 @@ test "a record that can't be read is ignored" {
   tab = open_hall()
   tab.store(:local, "best", "tall")
   tab.reload()
-  expect tab.is_visible("Take the stage") and not tab.screen().contains("House record")
+  expect tab.is_visible("Rehearsal") and not tab.screen().contains("House record")
 }
 
 test "a show can be started over from the pause" {

@@ -82,7 +82,7 @@ fn animate(canvas: HTMLCanvasElement) {
     if play.mode == :poster {
       paint_poster(pen, play.camera, tower)
     } else {
-      paint_show(pen, play.camera, play.show, play.hand, saved.best)
+      paint_show(pen, play.camera, play.show, play.hand, saved.best(play.show.kind))
     }
   }
 }

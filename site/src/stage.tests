@@ -70,7 +70,7 @@ test "Space sets the piece down after a pause" {
 
 test "a double click on the playbill's button doesn't throw the first piece away" {
   tab = open_hall()
-  tab.click("Take the stage")
+  tab.click("Rehearsal")
   wait(100ms)
   click_at(tab, -4.0, 0.4)
   expect tab.is_visible("13 pieces to go")

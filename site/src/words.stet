@@ -1,9 +1,18 @@
 // What the page says about the count and the tower.
+import ./rules/critics { Stars }
 import ./rules/drums { Drum, last_count, striking_on }
 import ./rules/show { Phase }
 
 pub fn meters(centimeters: Int) -> Text {
   "{centimeters / 100}.{(centimeters % 100).zero_pad(2)} m"
+}
+
+pub table stars_out_of_four(stars: Stars) -> Str {
+  0 => "no stars out of four"
+  1 => "one star out of four"
+  2 => "two stars out of four"
+  3 => "three stars out of four"
+  4 => "four stars out of four"
 }
 
 // What's about to happen.

@@ -36,7 +36,7 @@ async function wait(seconds) {
 }
 
 async function pageIsReady() {
-  while (!button("Take the stage") || awaitingFrame.length === 0) await new Promise(setTimeout)
+  while (!button("Rehearsal") || awaitingFrame.length === 0) await new Promise(setTimeout)
   await wait(0.2)
 }
 
@@ -95,7 +95,7 @@ async function startOver() {
 
 // The first piece goes on the five-drum and the six-drum, so it makes no noise before count five.
 async function beginShow() {
-  await click("Take the stage")
+  await click("Rehearsal")
   await wait(0.2)
   await setDown(1.5)
 }

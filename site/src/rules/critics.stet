@@ -1,4 +1,5 @@
 // The critics' marks, and the stars that an opening night earns. Heights are in centimeters.
+import json { Json }
 
 // The last review is of the score, and is given as the curtain falls.
 pub table Review | count: Int | target: Int {
@@ -43,6 +44,7 @@ pub fn Critics.read_score(edit self, height: Int) {
 
 // The best of all finished opening nights. The two may be from different shows.
 pub data Records { height: Size = 0, stars: Stars = 0 }
+Records is Json
 
 pub fn Records.after(self, score: Int, stars: Stars) -> Records {
   Records { height: max(@height, score), stars: max(@stars, stars) }
