@@ -103,10 +103,12 @@ dialog.placard > * { margin: 0 }
 .toolbar button[aria-pressed="true"] { background: var(--brass) }
 .toolbar button:disabled { background: #a99b85; opacity: 1 }
 
-/* The pointer goes through these two, so that a piece can be carried behind them. */
-.count, .tally { position: absolute; top: 1.2em; pointer-events: none }
+/* The pointer goes through these, so that a piece can be carried behind them. */
+.count, .tally, .lost-property { position: absolute; top: 1.2em; pointer-events: none }
 .count { left: 1.2em; width: 17.5em }
 .tally { right: 1.2em; width: 12.5em }
+.opening_night .tally { align-content: start; width: 15em; height: 20em }
+.lost-property { top: 23.1em; left: 1.2em; gap: 0.3em; width: 17.5em; padding: 0.9em }
 
 .dial { display: grid; place-items: center; container-type: inline-size }
 .dial > * { grid-area: 1 / 1 }
@@ -122,10 +124,18 @@ dialog.placard > * { margin: 0 }
 .placard .height { font-size: 2.4em; font-weight: bold; line-height: 1.1; white-space: nowrap }
 .waiting { display: grid; gap: 0.35em; margin: 0.4em 0 0; padding: 0; list-style: none }
 .waiting li { display: flex; align-items: center; gap: 0.7em; margin: 0; text-align: left }
-.waiting li:first-child { font-weight: bold }
-.waiting canvas { width: 3.3em; border-radius: 3px; background: #1f555d }
-.waiting li:first-child canvas { box-shadow: 0 0 0 2px var(--red) }
+.waiting .first { font-weight: bold }
+.thumbnail { display: block; width: 3.3em; border-radius: 3px; background: #1f555d }
+.first .thumbnail { box-shadow: 0 0 0 2px var(--red) }
+.waiting em { margin-left: auto; white-space: nowrap }
+.waiting em:only-child { margin-inline: auto }
 .waiting small { display: block; color: #6b5648; font-size: 0.9em }
+
+.placard .time-left { font-size: 0.95em; font-variant-numeric: tabular-nums }
+.lost-property ol { display: flex; flex-wrap: wrap; gap: 0.2em; margin: 0; padding: 0; list-style: none }
+.lost-property li { margin: 0 }
+.lost-property .thumbnail { width: 2em }
+.lost-property .nothing { font-style: italic; line-height: 2 }
 
 .result { position: absolute; top: 42%; right: 3em; width: 16em; translate: 0 -50% }
 .result .height { font-size: 3.6em }
@@ -155,7 +165,7 @@ dialog.placard > * { margin: 0 }
   box-shadow: 0 12px 40px #000b, 0 0 0 150vmax #0000;
 }
 
-.falling .count { visibility: hidden }
+.falling :is(.count, .lost-property) { visibility: hidden }
 
 .flash {
   position: absolute;
@@ -175,11 +185,12 @@ dialog.placard > * { margin: 0 }
 
 /* An upright window has no room at the sides, so the placards go in a band above the stage. */
 @media (max-aspect-ratio: 5 / 4) {
-  .hall { --band: 9.6em; font-size: clamp(12px, min(3.7vw, 1.9vh), 20px) }
+  .hall { --row: 9.6em; --band: var(--row); font-size: clamp(12px, min(3.7vw, 1.9vh), 20px) }
+  .hall.opening_night { --row: 10.6em; --band: 15.1em }
   .stage { top: var(--band); height: calc(100% - var(--band) - 2.6rem) }
   .placard { padding: 0.9em 1.1em }
 
-  .result, .count, .tally {
+  .result, .count, .hall .tally, .lost-property {
     inset: 0 0 auto;
     align-content: center;
     align-items: center;
@@ -201,16 +212,24 @@ dialog.placard > * { margin: 0 }
   .playbill, .programme, .result { padding-inline: max(1.1em, 50% - 15em) }
   .playbill h1 span { display: inline; font-size: 1em }
 
+  .count, .hall .tally { height: var(--row) }
   .count { right: 57%; justify-items: center; gap: 0.2em; padding: 0.6em }
-  .falling .count { visibility: visible }
+  .falling :is(.count, .lost-property) { visibility: visible }
   .dial { width: 6.2em }
   .placard .prompt { font-size: 0.85em; line-height: 1 }
 
-  .tally { left: 43%; gap: 0.2em }
+  .hall .tally { left: 43%; gap: 0.2em }
   .tally .height { font-size: 1.7em }
   .waiting { display: flex; justify-content: center; margin-top: 0.2em }
-  .waiting canvas { width: 2.7em }
+  .waiting li { flex-direction: column; justify-content: center; gap: 0.1em }
+  .waiting em { margin: 0; font-size: 0.85em }
+  .waiting .thumbnail { width: 2.7em }
   .waiting span { display: none }
+
+  .lost-property { top: var(--row); gap: 0.15em; height: 4.5em; padding-block: 0 }
+  .lost-property ol { flex-wrap: nowrap; justify-content: center }
+  .lost-property li { flex: 0 1 2em }
+  .lost-property .thumbnail { width: 100% }
 
   .result { grid-template-columns: 1fr 1fr }
   .result .height { font-size: 2em }

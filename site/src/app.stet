@@ -8,7 +8,7 @@ import ./rules/conductor { Conductor }
 import ./rules/show { Show }
 import ./speaker { Speaker, WebAudio }
 import ./stage { Stage }
-import ./tally { Tally }
+import ./tally { LostProperty, Tally }
 import ./toolbar { Toolbar }
 
 with Speaker = WebAudio {}
@@ -38,6 +38,7 @@ view Page() {
     } else {
       <Dial/>
       <Tally/>
+      if play.is_opening_night { <LostProperty/> }
     }
     if play.phase is :frozen | :falling | :over { <Newspaper/> }
     <Toolbar/>

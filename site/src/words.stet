@@ -1,7 +1,7 @@
 // What the page says about the count and the tower.
 import ./rules/critics { Stars }
 import ./rules/drums { Drum, last_count, striking_on }
-import ./rules/show { Phase }
+import ./rules/show { Phase, ticks_per_count }
 
 pub fn meters(centimeters: Int) -> Text {
   "{centimeters / 100}.{(centimeters % 100).zero_pad(2)} m"
@@ -13,6 +13,17 @@ pub table stars_out_of_four(stars: Stars) -> Str {
   2 => "two stars out of four"
   3 => "three stars out of four"
   4 => "four stars out of four"
+}
+
+// This rounds up to a tenth, so a piece in hand never reads as having no time left.
+pub fn counts(ticks: Int) -> Text {
+  tenths = (ticks * 10).ceil_div(ticks_per_count)
+  "{tenths / 10}.{tenths % 10}"
+}
+
+pub fn time_left(is_holding: Bool, ticks_left: Int?) -> Text {
+  if not is_holding { return "Nothing in hand" }
+  if ticks_left is some(ticks) { "{counts(ticks)} counts left" } else { "No deadline" }
 }
 
 // What's about to happen.

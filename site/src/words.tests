@@ -1,5 +1,6 @@
 expect meters(0) == "0.00 m"
 expect meters(1005) == "10.05 m"
+expect [1, 24, 25, 120, 1440].map(counts) == ["0.1", "0.1", "0.2", "0.5", "6.0"]
 
 test "the prompt is about the count that's coming" {
   expect prompt(:building, 3) == "Next: the two-drum and four-drum"

@@ -1,7 +1,7 @@
 // Paints one frame of the stage.
 import browser
 import ./band { paint_band, paint_warnings }
-import ./brush { Brush, cream }
+import ./brush { Brush, cream, ink }
 import ./hall { paint_apron, paint_backdrop, paint_yardstick }
 import ./pieces { outline_of, paint_body }
 import ../camera { Camera }
@@ -10,8 +10,9 @@ import ../pulse { pulses_at }
 import ../rules/body { Body }
 import ../rules/geometry { Bounds, point }
 import ../rules/jolt { Beat }
-import ../rules/show { Show }
+import ../rules/show { Show, ticks_per_count }
 import ../rules/weighing { weigh }
+import ../words { counts }
 
 pub fn paint_poster(pen: CanvasRenderingContext2D, camera: Camera, tower: [Body]) {
   brush = Brush(pen, camera)
@@ -55,4 +56,15 @@ fn paint_hand(brush: Brush, view: Bounds, show: Show, hand: Hand) {
   brush.pen.set_line_dash(List<F64>())
   brush.rod("#d9c08e", 0.025, "M{held.position.x} {view.top + 1.0} V{held.position.y}")
   paint_body(brush, held)
+  if show.ticks_left() is some(ticks) { paint_tag(brush, view, held, ticks) }
+}
+
+// A tag on the rope counts down to the withdrawal, and turns red for the last count.
+fn paint_tag(brush: Brush, view: Bounds, held: Body, ticks_left: Int) {
+  size = 0.16 + view.top * 0.016
+  brush.at(held.position.x, min(held.bounds.top + size * 1.2, view.top - size), 0.0, () => {
+    color = if ticks_left > ticks_per_count { cream } else { "#f2705a" }
+    brush.slab(color, size * 0.9, -size * 0.6, size * 0.6, radius: size * 0.2)
+    brush.write(ink, counts(ticks_left), 0.0, 0.0, size)
+  })
 }

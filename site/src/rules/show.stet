@@ -111,6 +111,9 @@ pub fn Show.in_hand(self) -> Furniture? {
   @deliveries.in_hand(@ticks)?.piece.kind
 }
 
+// Until the piece in hand is withdrawn, if it ever will be.
+pub fn Show.ticks_left(self) -> Int? { (try @deliveries.in_hand(@ticks)?.deadline) - @ticks }
+
 // The piece in hand, where it's held. It can't be carried past the ends of the row.
 pub fn Show.held(self, hold: Hold) -> Body? {
   at = point(hold.at.x.clamp(-row_reach, row_reach), hold.at.y)
