@@ -104,21 +104,27 @@ dialog.placard > * { margin: 0 }
 .toolbar button:disabled { background: #a99b85; opacity: 1 }
 
 /* The pointer goes through these, so that a piece can be carried behind them. */
-.count, .tally, .lost-property { position: absolute; top: 1.2em; pointer-events: none }
+.count, .tally, .reviews, .lost-property { position: absolute; top: 1.2em; pointer-events: none }
 .count { left: 1.2em; width: 17.5em }
 .tally { right: 1.2em; width: 12.5em }
-.opening_night .tally { align-content: start; width: 15em; height: 20em }
+.opening_night .tally { top: 8.2em; width: 17.5em }
+.reviews { right: 1.2em; gap: 0.1em; width: 17.5em; padding: 0.9em 0.6em }
 .lost-property { top: 23.1em; left: 1.2em; gap: 0.3em; width: 17.5em; padding: 0.9em }
 
 .dial { display: grid; place-items: center; container-type: inline-size }
 .dial > * { grid-area: 1 / 1 }
 .dial svg { width: 100% }
 .dial span { color: var(--cream); font-size: 32cqw; font-weight: bold; line-height: 1 }
+.opening_night .dial span { font-size: 26cqw }
 .face { fill: var(--ink); stroke: var(--brass); stroke-width: 3 }
 .hand { stroke: white; stroke-width: 2.5; stroke-linecap: round }
 .spoke path { stroke: #f7ecd230; stroke-linecap: round }
 .spoke.next path { stroke: #f7ecd250; stroke-width: 9 }
 .spoke.past { opacity: 0.25 }
+.arrival { fill: var(--cream) }
+.arrival.return { fill: none; stroke: var(--cream); stroke-width: 2.5 }
+.review circle { fill: var(--red) }
+.review text { fill: white; font-size: 24px; font-weight: bold; text-anchor: middle; dominant-baseline: central }
 .prompt { align-content: center; min-height: 2lh; font-weight: bold }
 
 .placard .height { font-size: 2.4em; font-weight: bold; line-height: 1.1; white-space: nowrap }
@@ -136,6 +142,11 @@ dialog.placard > * { margin: 0 }
 .lost-property li { margin: 0 }
 .lost-property .thumbnail { width: 2em }
 .lost-property .nothing { font-style: italic; line-height: 2 }
+
+.placard .stars { font-size: 1.4em; line-height: 1 }
+.star svg { width: 1em; height: 1em; color: #6b5648 }
+.star.earned svg { color: var(--red); fill: var(--brass) }
+.placard .mark { min-height: 1lh; color: var(--red); font-weight: bold }
 
 .result { position: absolute; top: 42%; right: 3em; width: 16em; translate: 0 -50% }
 .result .height { font-size: 3.6em }
@@ -186,11 +197,11 @@ dialog.placard > * { margin: 0 }
 /* An upright window has no room at the sides, so the placards go in a band above the stage. */
 @media (max-aspect-ratio: 5 / 4) {
   .hall { --row: 9.6em; --band: var(--row); font-size: clamp(12px, min(3.7vw, 1.9vh), 20px) }
-  .hall.opening_night { --row: 10.6em; --band: 15.1em }
+  .hall.opening_night { --row: 10.6em; --band: 18.7em }
   .stage { top: var(--band); height: calc(100% - var(--band) - 2.6rem) }
   .placard { padding: 0.9em 1.1em }
 
-  .result, .count, .hall .tally, .lost-property {
+  .result, .count, .hall .tally, .reviews, .lost-property {
     inset: 0 0 auto;
     align-content: center;
     align-items: center;
@@ -216,6 +227,7 @@ dialog.placard > * { margin: 0 }
   .count { right: 57%; justify-items: center; gap: 0.2em; padding: 0.6em }
   .falling :is(.count, .lost-property) { visibility: visible }
   .dial { width: 6.2em }
+  .opening_night .dial { width: 8em; margin-top: -0.7em }
   .placard .prompt { font-size: 0.85em; line-height: 1 }
 
   .hall .tally { left: 43%; gap: 0.2em }
@@ -226,7 +238,21 @@ dialog.placard > * { margin: 0 }
   .waiting .thumbnail { width: 2.7em }
   .waiting span { display: none }
 
-  .lost-property { top: var(--row); gap: 0.15em; height: 4.5em; padding-block: 0 }
+  .reviews {
+    top: var(--row);
+    grid-template-columns: auto 17em;
+    justify-content: center;
+    gap: 0 0.8em;
+    height: 3.6em;
+    padding-block: 0;
+    line-height: 1.1;
+  }
+
+  .reviews, .lost-property { outline-offset: -5px }
+  .reviews .stars { grid-row: span 2 }
+  .reviews .mark:empty { min-height: 0 }
+
+  .lost-property { top: calc(var(--row) + 3.6em); gap: 0.1em; height: 4.5em; padding-block: 0 }
   .lost-property ol { flex-wrap: nowrap; justify-content: center }
   .lost-property li { flex: 0 1 2em }
   .lost-property .thumbnail { width: 100% }

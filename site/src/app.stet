@@ -4,6 +4,7 @@ import ./newspaper { Newspaper }
 import ./play
 import ./playbill { Interval, Playbill }
 import ./result { Result }
+import ./reviews { Reviews }
 import ./rules/conductor { Conductor }
 import ./rules/show { Show }
 import ./speaker { Speaker, WebAudio }
@@ -38,7 +39,10 @@ view Page() {
     } else {
       <Dial/>
       <Tally/>
-      if play.is_opening_night { <LostProperty/> }
+      if play.is_opening_night {
+        <Reviews/>
+        <LostProperty/>
+      }
     }
     if play.phase is :frozen | :falling | :over { <Newspaper/> }
     <Toolbar/>

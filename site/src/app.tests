@@ -31,3 +31,19 @@ test "clicking and typing at random breaks nothing" {
   tab.set_frame_rate(2)
   tab.run_random_steps(40)
 }
+
+test "an opening night fits a phone with twelve pieces in lost property, and covers nothing" {
+  set_time_limit(4m)
+  tab = open_tab("/")
+  tab.resize(390, 664)
+  tab.set_frame_rate(4)
+  tab.click("Opening night")
+  tab.press("space")
+  wait(59750ms)
+  expect tab.count(css(".lost-property li")) == 12
+  stage = tab.bounding_box(css(".stage"))
+  expect stage.height > 350.0
+  for box in tab.bounding_boxes(css(".placard, .placard p, .placard li:not(.loads *)")) {
+    expect box.y + box.height <= stage.y + 0.5 and box.x >= 0.0 and box.x + box.width <= 390.0
+  }
+}

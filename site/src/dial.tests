@@ -60,3 +60,15 @@ test "a hurried band plays three counts a second, and slows down for the ending"
   wait(19200ms)
   expect text_of(tab, ".dial span") == "58" and tab.is_disabled("Hurry")
 }
+
+test "an opening night's dial marks the arrivals and names the critics' counts" {
+  is_night = each(true, false)
+  tab = take_stage(kind: if is_night { "Opening night" } else { "Rehearsal" })
+  expect text_of(tab, ".review text") == if is_night { "12, 20, 30" } else { "" }
+  expect tab.count(css(".arrival")) == if is_night { 15 } else { 0 }
+  if not is_night { return }
+  for count in [1, 7, 11, 13, 17, 19, 23, 29, 31, 37, 41, 43, 47, 49, 53] {
+    marker = css(".spoke[transform='rotate({count * 6})'] .arrival")
+    expect (tab.attribute(marker, "class") == "arrival return") == (count >= 47)
+  }
+}

@@ -43,3 +43,14 @@ pub fn build_until_flash(tab: BrowserTab) {
   tab.set_frame_rate(4)
   wait(60s)
 }
+
+// Stands the table, the piano, the trunk and the wardrobe in the middle of the row, at 0, 1.5, 7.5
+// and 11.5, which makes a tower of 4.23 m.
+pub fn build_for_twelve(tab: BrowserTab) {
+  tab.set_frame_rate(4)
+  tab.press("space")
+  for time in [1500ms, 6s, 4s] {
+    wait(time)
+    tab.press("space")
+  }
+}

@@ -2,6 +2,7 @@
 import ./camera { Camera }
 import ./hand { Hand }
 import ./rules/conductor { Conductor, longest_frame_ms, seconds_to_strike }
+import ./rules/critics { Review }
 import ./rules/geometry { Point }
 import ./rules/hearing { Hearing }
 import ./rules/pile { ticks_per_second }
@@ -12,6 +13,9 @@ import ./voices { notes_for }
 
 const lowest_ceiling = 4.6
 const headroom = 2.7
+
+// This leaves room for the words above the critics' line.
+const target_headroom = 0.6
 
 // A hurried band plays this many times as fast, but always takes the last three counts slowly.
 const hurried_tempo = 3
@@ -126,6 +130,9 @@ pub fn advance(ms: Size, width: F64, height: F64) {
     if is_sound_steady or cue is :wind_up(_) { sound(cue) }
     if cue is :curtain { @is_new_best = saved.note_score(@show) }
   }
+
+  // The critics' line may have just moved up, and this frame has to show it.
+  frame_tower(0.0, width, height)
 }
 
 fn sound(cue: Cue) {
@@ -135,7 +142,15 @@ fn sound(cue: Cue) {
 
 // The camera eases back as the tower grows. A wide window keeps room for a placard on each side.
 fn frame_tower(seconds: F64, width: F64, height: F64) {
-  wanted = max(F64(@show.height) / 100.0 + headroom, lowest_ceiling)
-  @ceiling += (wanted - @ceiling) * (1.0 - (-3.0 * seconds).exp())
+  var wanted = max(F64(@show.height) / 100.0 + headroom, lowest_ceiling), least = 0.0
+  if @show.next_review() is some(review) {
+    // While one mark is being settled, the camera starts to make room for the next target.
+    wanted = max(wanted, ceiling_for(Review.all.first_where(it => it.count > @count) else review))
+    least = ceiling_for(review)
+  }
+
+  @ceiling = max(@ceiling + (wanted - @ceiling) * (1.0 - (-3.0 * seconds).exp()), least)
   @camera = Camera(width, height, @ceiling, if width > height * 1.25 { 10.5 } else { 5.5 })
 }
+
+fn ceiling_for(review: Review) -> F64 { F64(review.target) / 100.0 + target_headroom }

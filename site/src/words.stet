@@ -1,5 +1,5 @@
 // What the page says about the count and the tower.
-import ./rules/critics { Stars }
+import ./rules/critics { Mark, Review, Stars }
 import ./rules/drums { Drum, last_count, striking_on }
 import ./rules/show { Phase, ticks_per_count }
 
@@ -13,6 +13,14 @@ pub table stars_out_of_four(stars: Stars) -> Str {
   2 => "two stars out of four"
   3 => "three stars out of four"
   4 => "four stars out of four"
+}
+
+pub fn demand(review: Review) -> Text {
+  "{meters(review.target)} {if review is :score { "at the end" } else { "on {review.name}" }}"
+}
+
+pub fn announcement(mark: Mark) -> Text {
+  "Mark for {mark.review.name}: {meters(mark.height)}. {if mark.has_star() { "A star!" } else { "No star." }}"
 }
 
 // This rounds up to a tenth, so a piece in hand never reads as having no time left.

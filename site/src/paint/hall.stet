@@ -6,6 +6,8 @@ import ../rules/geometry { Bounds, heading }
 
 pub const floor_level = -1.98
 
+const target_color = "#ff9ec4"
+
 pub fn paint_backdrop(brush: Brush, view: Bounds) {
   glow = brush.pen.create_radial_gradient(0, 0.5, 0.5, 0, 0.5, view.top * 1.25)
   glow.add_color_stop(0, "#2f7476")
@@ -63,6 +65,14 @@ pub fn paint_yardstick(brush: Brush, view: Bounds, record: F64) {
     brush.line("#f7ecd220", 0.015, "M-2.5 {meter} H1.85")
     brush.write("#f7ecd280", "{meter} m", 2.22, F64(meter), size)
   }
+}
+
+// The height that the critics want next, in meters. The line leaves a gap for the yardstick's
+// figure.
+pub fn paint_target(brush: Brush, view: Bounds, height: F64, label: Str) {
+  size = 0.16 + view.top * 0.016
+  brush.line(target_color, size / 6.0, "M{view.left} {height} H1.85 M2.6 {height} H{view.right}")
+  brush.write(target_color, label, 2.5 - size * 4.0, height + size * 0.9, size)
 }
 
 // The front of the stage, behind which fallen pieces disappear.

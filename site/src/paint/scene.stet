@@ -2,7 +2,7 @@
 import browser
 import ./band { paint_band, paint_warnings }
 import ./brush { Brush, cream, ink }
-import ./hall { paint_apron, paint_backdrop, paint_yardstick }
+import ./hall { paint_apron, paint_backdrop, paint_target, paint_yardstick }
 import ./pieces { outline_of, paint_body }
 import ../camera { Camera }
 import ../hand { Hand }
@@ -12,7 +12,7 @@ import ../rules/geometry { Bounds, point }
 import ../rules/jolt { Beat }
 import ../rules/show { Show, ticks_per_count }
 import ../rules/weighing { weigh }
-import ../words { counts }
+import ../words { counts, demand }
 
 pub fn paint_poster(pen: CanvasRenderingContext2D, camera: Camera, tower: [Body]) {
   brush = Brush(pen, camera)
@@ -40,6 +40,10 @@ pub fn paint_show(
   }
 
   paint_hand(brush, camera.view(), show, hand)
+  if show.next_review() is some(review) {
+    paint_target(brush, camera.view(), F64(review.target) / 100.0, demand(review))
+  }
+
   paint_warnings(brush, pulses)
   paint_apron(brush, camera.view())
 }
