@@ -58,6 +58,9 @@ pub fn Hand.let_go(edit self, landing_y: F64, tower_top: F64) {
   @turns = 0
 }
 
+// The piece has been taken away, and the next comes upright.
+pub fn Hand.give_up(edit self) { @turns = 0 }
+
 pub fn Hand.advance(edit self, seconds: F64, camera: Camera) {
   if @pointer is some(pixel) { @at = camera.to_stage(pixel) }
   @seconds_steered += seconds

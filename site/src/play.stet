@@ -29,6 +29,7 @@ var conductor = Conductor()
 var hearing = Hearing()
 pub var hand = Hand()
 var wants_hurry = false
+pub var withdrawals = 0
 pub var is_new_best = false
 pub var camera = Camera(1.0, 1.0, lowest_ceiling, 1.0)
 var ceiling = lowest_ceiling
@@ -128,7 +129,15 @@ pub fn advance(ms: Size, width: F64, height: F64) {
     // If the sound has only just come back, a cue may have fallen due without it. A wind-up is for
     // what's still to come.
     if is_sound_steady or cue is :wind_up(_) { sound(cue) }
-    if cue is :curtain { @is_new_best = saved.note_score(@show) }
+    match cue {
+      :hand(:handover) => @wants_hurry = false
+      :hand(:withdrawal) => {
+        @hand.give_up()
+        @withdrawals += 1
+      }
+      :curtain => @is_new_best = saved.note_score(@show)
+      else => {}
+    }
   }
 
   // The critics' line may have just moved up, and this frame has to show it.

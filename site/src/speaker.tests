@@ -100,3 +100,14 @@ test "no slow frame of a hurried band holds both a wind-up and its strike" {
 
   expect heard_on_left().count(note => not is_wind_up(note)) == 4 * 3
 }
+
+test "an arrival and a withdrawal make no sound" {
+  set_time_limit(120s)
+  tab = take_stage(kind: "Opening night")
+  click_at(tab, 0.0, 3.0)
+  wait(6800ms)
+  earlier = Speaker.play.calls.size
+  expect earlier > 0 and tab.is_visible("Nothing is lost.")
+  wait(600ms)
+  expect Speaker.play.calls.size == earlier and not tab.is_visible("Nothing is lost.")
+}

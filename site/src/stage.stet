@@ -26,6 +26,13 @@ pub view Stage() {
     @takes_presses = true
   }
 
+  // A drag that was holding a withdrawn piece mustn't set the next one down.
+  task call_off_drag {
+    restart on play.withdrawals
+
+    @pressed = none
+  }
+
   fn press(event: PointerEvent) {
     if event.button != 0 or is_right_click(event) { return }
     if @pressed is not none or not @takes_presses { return }

@@ -183,3 +183,55 @@ test "a button that has the focus keeps Space and Enter for itself" {
   tab.press_in("Mute", each("space", "enter"))
   expect tab.is_visible("Unmute") and tab.is_visible("13 pieces to go")
 }
+
+// Starts an opening night with the table, which leaves the piano in hand from 1 to 7.
+fn open_night_until(time: Duration) -> BrowserTab {
+  tab = take_stage(kind: "Opening night")
+  click_at(tab, 0.0, 3.0)
+  wait(time)
+  tab
+}
+
+fn is_holding(tab: BrowserTab, piece: Str) -> Bool {
+  text_of(tab, ".waiting .first").starts_with(piece)
+}
+
+test "case 2: Hurry switches off as the next piece comes to hand" {
+  set_time_limit(120s)
+  tab = open_night_until(2500ms)
+  click_at(tab, 0.0, 3.0)
+  wait(500ms)
+  tab.click("Hurry")
+  wait(700ms)
+  click_at(tab, 0.0, 3.0)
+  expect text_of(tab, ".dial span") == "5" and tab.attribute("Hurry", "aria-pressed") == "true"
+  wait(700ms)
+  expect is_holding(tab, "trunk") and tab.attribute("Hurry", "aria-pressed") == "false"
+  expect text_of(tab, ".time-left") == "6.0 counts left" and text_of(tab, ".height") == "2.00 m"
+  wait(2s)
+  expect text_of(tab, ".time-left") == "4.0 counts left"
+}
+
+test "case 5: a drag that was holding a withdrawn piece sets nothing down, and the next is upright" {
+  set_time_limit(120s)
+  tab = open_night_until(6200ms)
+  tab.press("r")
+  tab.finger_down(css(".stage"), 600.0, 200.0)
+  wait(2300ms)
+  tab.finger_up()
+  expect is_holding(tab, "trunk") and text_of(tab, ".lost-property li") == "piano"
+  tab.finger_down(css(".stage"), 600.0, 200.0)
+  tab.finger_up()
+  wait(300ms)
+  expect not is_holding(tab, "trunk") and text_of(tab, ".height") == "1.43 m"
+}
+
+test "a drag that begins after a withdrawal sets the next piece down" {
+  set_time_limit(120s)
+  tab = open_night_until(7500ms)
+  tab.finger_down(css(".stage"), 600.0, 200.0)
+  wait(1s)
+  expect is_holding(tab, "trunk")
+  tab.finger_up()
+  expect not is_holding(tab, "trunk")
+}

@@ -87,12 +87,16 @@ pub fn Conductor.advance(edit self, edit show: Show, ms: Size, tempo: Tempo) -> 
   // No beat is sounded that didn't land, and no wind-up for a beat that's past or far off.
   claim every cue in result { is_within(cue, old show.ticks, show.ticks) }
 
-  // The band keeps time, except for a strike whose warning is still too short.
+  // The band keeps time, except for a strike whose warning is still too short, and a hurried frame
+  // in which one of an opening night's pieces comes to hand. That frame ends on that very tick.
   spec due = old show.ticks + (old @owed + played_ms * tempo) / 1000
   claim old show.ticks <= show.ticks <= due
   claim if show.ticks < due and show.phase() is not :ready | :over {
-    is_strike(show.ticks + 1) and @warning is some(now) and now.ms < 125
+    (is_strike(show.ticks + 1) and @warning is some(now) and now.ms < 125)
+      or (tempo > 240 and show.is_handing_over())
   }
+
+  claim if tempo > 240 and result.has(:hand(:handover)) { show.is_handing_over() }
 
   // If every frame stalls, only the first cuts a wind-up off, or no strike would ever land.
   if ms >= stall_ms and not @was_stalled { @interrupt() }
@@ -101,7 +105,7 @@ pub fn Conductor.advance(edit self, edit show: Show, ms: Size, tempo: Tempo) -> 
   if edit @warning is some(given) { given.ms += elapsed }
   thousandths = @owed + elapsed * tempo
   @owed = thousandths % 1000
-  var cues = play(edit show, thousandths / 1000, @warning)
+  var cues = play(edit show, thousandths / 1000, @warning, tempo > ticks_per_count)
   if show.coming_strike() is some(beat) and @warning?.count != beat.count {
     if not announces(cues, beat.count) { cues.push(:wind_up(beat)) }
     @warning = Warning { count: beat.count }
@@ -110,8 +114,9 @@ pub fn Conductor.advance(edit self, edit show: Show, ms: Size, tempo: Tempo) -> 
   cues
 }
 
-// Plays this many ticks, but stops short of a strike that hasn't had a fair warning.
-fn play(edit show: Show, ticks: Size, warning: Warning?) -> List<Cue> {
+// Plays this many ticks, but stops short of a strike that hasn't had a fair warning. Hurrying ends
+// as a piece comes to hand, since a slow frame could otherwise use up most of that piece's time.
+fn play(edit show: Show, ticks: Size, warning: Warning?, is_hurried: Bool) -> List<Cue> {
   claim old show.ticks <= show.ticks <= old show.ticks + ticks
   claim every cue in result { is_within(cue, old show.ticks, show.ticks) }
   claim every tick in old show.ticks + 1..=show.ticks {
@@ -121,8 +126,11 @@ fn play(edit show: Show, ticks: Size, warning: Warning?) -> List<Cue> {
   }
 
   claim if show.ticks < old show.ticks + ticks and show.phase() is not :ready | :over {
-    is_strike(show.ticks + 1) and not is_fair(warning, show.count() + 1)
+    (is_strike(show.ticks + 1) and not is_fair(warning, show.count() + 1))
+      or (is_hurried and show.is_handing_over())
   }
+
+  claim if is_hurried and result.has(:hand(:handover)) { show.is_handing_over() }
 
   var cues = List<Cue>()
   for played in 0..ticks {
@@ -135,6 +143,7 @@ fn play(edit show: Show, ticks: Size, warning: Warning?) -> List<Cue> {
     }
 
     cues.append(show.tick())
+    if is_hurried and cues.has(:hand(:handover)) { break }
   }
 
   cues

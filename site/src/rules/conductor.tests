@@ -80,3 +80,16 @@ test "a wind-up swells for the time that's left, but never less than the strike 
   for _ in 0..tick { _ = show.tick() }
   expect seconds_to_strike(show, tempo) == seconds
 }
+
+test "a piece that comes to hand in a hurried frame has all of its time left at that frame's end" {
+  frame_ms = each(16, 100, 250, 5000)
+  var show = Show(1, kind: :opening_night), conductor = Conductor(), left = List<Int?>()
+  show.place(Hold { at: point(0.0, 3.0) })
+  while show.count() < 19 {
+    if conductor.advance(edit show, frame_ms, 720).has(:hand(:handover)) {
+      left.push(show.ticks_left())
+    }
+  }
+
+  expect left == [6 * 240, 5 * 240, 3 * 240, 240]
+}

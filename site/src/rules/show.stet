@@ -111,6 +111,11 @@ pub fn Show.in_hand(self) -> Furniture? {
   @deliveries.in_hand(@ticks)?.piece.kind
 }
 
+// Whether one of an opening night's pieces has come to hand on this very tick.
+pub spec fn Show.is_handing_over(self) -> Bool {
+  @kind is :opening_night and @in_hand() is not none and @deliveries.hand_tick == @ticks
+}
+
 // Until the piece in hand is withdrawn, if it ever will be.
 pub fn Show.ticks_left(self) -> Int? { (try @deliveries.in_hand(@ticks)?.deadline) - @ticks }
 
