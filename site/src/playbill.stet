@@ -3,7 +3,7 @@ import widgets/dialog
 import ./play
 import ./rules/show { ShowKind }
 import ./saved
-import ./stage { focus_stage }
+import ./stage { focus_stage, note_interval_press }
 import ./words { meters, stars_out_of_four }
 
 pub fn raise_curtain(kind: ShowKind) {
@@ -65,6 +65,7 @@ pub view Interval() {
     class="placard"
     aria-label="Interval"
     on.close={carry_on()}
+    on.pointerdown={note_interval_press(event)}
     on.keydown={if event.key is "p" | "P" and not event.repeat { carry_on() }}
   >
     <h2>"Interval"</h2>

@@ -4,16 +4,27 @@ import ./keys
 import ./paint/scene { paint_poster, paint_show }
 import ./play
 import ./poster { poster_tower }
-import ./rules/geometry { point }
+import ./rules/geometry { Point, point }
 import ./saved
 
 // A piece is held this many pixels above a finger, which would otherwise hide it.
 const finger_clearance = 60.0
 
+// The two halves of a double click or tap are no more than this many pixels apart.
+const double_click_reach = 24.0
+
+// Where in the window the Interval card was last pressed during the latest pause.
+var interval_press: Point? = none
+
+pub fn note_interval_press(event: PointerEvent) { @interval_press = in_window(event) }
+
 pub view Stage() {
   // The pointer that will set the piece down when it's lifted.
   var pressed: Int? = none
   var takes_presses = false
+
+  // If that pointer is lifted here, it was only the second half of a double click.
+  var stray_spot: Point? = none
 
   // A button that starts or resumes a show vanishes as it's clicked, so the second half of a double
   // click would land on the stage.
@@ -22,6 +33,7 @@ pub view Stage() {
 
     @pressed = none
     @takes_presses = false
+    if not play.is_running { @interval_press = none }
     await sleep(350ms)
     @takes_presses = true
   }
@@ -35,15 +47,21 @@ pub view Stage() {
 
   fn press(event: PointerEvent) {
     if event.button != 0 or is_right_click(event) { return }
-    if @pressed is not none or not @takes_presses { return }
+
+    // Against a deadline there's no time to spare, so a press is judged by where it ends.
+    has_deadlines = play.is_opening_night and play.phase == :building
+    if @pressed is not none or not (@takes_presses or has_deadlines) { return }
     @pressed = event.id
+    @stray_spot = if @takes_presses { none } else { @interval_press }
     aim(event)
   }
 
   fn lift(event: PointerEvent) {
     if @pressed != event.id { return }
     @pressed = none
-    play.place()
+    is_stray =
+      @stray_spot is some(spot) and (in_window(event) - spot).length() <= double_click_reach
+    if not is_stray { play.place() }
     if event.touch { play.stop_aiming() }
   }
 
@@ -72,6 +90,8 @@ pub fn focus_stage() { Window.focus("stage") }
 fn is_right_click(event: PointerEvent) -> Bool {
   event.button == 2 or (event.button == 0 and event.ctrl)
 }
+
+fn in_window(event: PointerEvent) -> Point { point(event.client_x, event.client_y) }
 
 fn aim(event: PointerEvent) {
   play.aim(point(event.x, if event.touch { event.y - finger_clearance } else { event.y }))

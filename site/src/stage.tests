@@ -235,3 +235,38 @@ test "a drag that begins after a withdrawal sets the next piece down" {
   tab.finger_up()
   expect not is_holding(tab, "trunk")
 }
+
+test "case 5: after a pause at 6.5, I have half a count, and can use it from the first moment" {
+  set_time_limit(4m)
+  tab = open_night_until(6500ms)
+  tab.press("p")
+  tab.set_frame_rate(1)
+  wait(1m)
+  tab.set_frame_rate(10)
+  wait(1s)
+  expect text_of(tab, ".time-left") == "0.5 counts left"
+  tab.click("Carry on")
+  wait(each(100ms, 400ms))
+  tab.finger_down(css(".stage"), 600.0, 100.0)
+  tab.finger_up()
+  wait(1s)
+  expect text_of(tab, ".height") == "2.00 m" and tab.is_visible("Nothing is lost.")
+}
+
+test "a double click on Carry on doesn't set a piece down, though a drag from that spot does" {
+  set_time_limit(120s)
+  tab = open_night_until(1500ms)
+  tab.press("p")
+  button = tab.bounding_box("Carry on")
+  (x, y) = (button.x + button.width / 2.0, button.y + button.height / 2.0)
+  tab.click("Carry on")
+  wait(100ms)
+  tab.point_at(css(".stage"), x + 3.0, y)
+  tab.pointer_down()
+  tab.pointer_up()
+  expect is_holding(tab, "piano")
+  tab.finger_down(css(".stage"), x, y)
+  tab.finger_move(css(".stage"), x, y - 100.0)
+  tab.finger_up()
+  expect not is_holding(tab, "piano")
+}
