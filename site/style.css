@@ -152,6 +152,11 @@ dialog.placard > * { margin: 0 }
 .result .height { font-size: 3.6em }
 .result .verdict { font-size: 1.15em; font-style: italic }
 
+.marks { display: grid; grid-template-columns: auto auto auto auto; gap: 0.1em 0.4em; margin: 0; padding: 0 }
+.marks li { display: grid; grid-column: 1 / -1; grid-template-columns: subgrid; align-items: center; margin: 0 }
+.marks small { color: #6b5648; font-size: 0.9em }
+.opening_night .result { top: 47%; gap: 0.5em }
+
 /* The paper spins in over the frozen stage, and then moves aside to let the tower land. */
 .newspaper {
   position: absolute;
@@ -257,7 +262,8 @@ dialog.placard > * { margin: 0 }
   .lost-property li { flex: 0 1 2em }
   .lost-property .thumbnail { width: 100% }
 
-  .result { grid-template-columns: 1fr 1fr }
+  .hall .result { top: 0; grid-template-columns: 1fr 1fr }
+  .marks { grid-column: 1 / -1; justify-content: center; gap: 0.1em 1em }
   .result .height { font-size: 2em }
   .result .verdict { font-size: 0.9em }
   .exits { grid-column: 1 / -1; grid-template-columns: auto auto auto }

@@ -2,8 +2,9 @@
 import browser
 import ./play
 import ./press/front_page { print_front_page, print_stop_press }
-import ./press/story { Facts }
+import ./press/story { Facts, printed_stars }
 import ./stage { fit_to_screen }
+import ./words { stars_out_of_four }
 
 // This is the front page at its full size.
 var latest_sheet: HTMLCanvasElement? = none
@@ -11,12 +12,13 @@ var latest_sheet: HTMLCanvasElement? = none
 // This appears while the tower is frozen, and stays until the next show.
 pub view Newspaper() {
   var facts = Facts(play.show)
+  live notice = printed_stars(play.show).map(it => " The critics give {stars_out_of_four(it)}.")
 
   <canvas
     class="newspaper"
     class.aside={play.phase != :frozen}
     role="img"
-    aria-label="Front page: {@facts.headline()}. {@facts.summary()}."
+    aria-label="Front page: {@facts.headline()}. {@facts.summary()}.{@notice else ""}"
     on.mount={await go_to_press(element)}
   ></canvas>
   <div class="flash"></div>

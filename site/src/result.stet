@@ -3,6 +3,7 @@ import ./newspaper { save_front_page }
 import ./play
 import ./playbill { raise_curtain }
 import ./press/story { verdict }
+import ./reviews { Marks }
 import ./saved
 import ./words { meters }
 
@@ -21,6 +22,7 @@ pub view Result() {
         <p>"House record: {meters(saved.best(play.show.kind))}"</p>
       }
     </div>
+    if play.is_opening_night { <Marks/> }
     <div class="exits">
       <button class="primary" autofocus on.click={raise_curtain(play.show.kind)}>"Encore"</button>
       <button on.click={await save_front_page()}>"Save the front page"</button>

@@ -1,5 +1,7 @@
-import test_tabs { css, wait }
-import ./helpers { build_until_flash, click_at, color_at, open_hall, take_stage, text_of }
+import test_tabs { BrowserTab, becomes_true, css, wait }
+import ./helpers {
+  build_for_twelve, build_until_flash, click_at, color_at, open_hall, take_stage, text_of,
+}
 
 with test_tabs
 
@@ -59,4 +61,61 @@ test "a show can be started over from the pause" {
   expect text_of(tab, ".dial span") == "0" and tab.is_visible("13 pieces to go")
   tab.press("space")
   expect tab.is_visible("12 pieces to go")
+}
+
+// How many of the front page's four stars are filled in red. The sheet is 900 by 1200 units.
+fn printed_stars(tab: BrowserTab) -> Int {
+  sheet = tab.bounding_box(css(".newspaper"))
+  [685.0, 733.0, 781.0, 829.0].count(x => {
+    color = tab.color_at(css(".newspaper"), x * sheet.width / 900.0, 870.0 * sheet.height / 1200.0)
+    color.r > 140 and color.g < 80
+  })
+}
+
+test "an opening night's result has its marks, its paper has its stars, and its records are its own" {
+  set_time_limit(4m)
+  tab = take_stage(kind: "Opening night")
+  tab.store(:local, "best", "610")
+  tab.store(:local, "opening_night", `{"height":100,"stars":2}`)
+  build_for_twelve(tab)
+  wait(51s)
+  expect not tab.name_of(css(".newspaper")).contains("critics")
+  expect becomes_true(25s, () => tab.is_visible("Encore"))
+  wait(1s)
+  expect tab.texts(css(".marks li")) == [
+    "twelve 4.23 m of 3.00 m (a star)",
+    "twenty 4.23 m of 5.00 m (no star)",
+    "thirty 4.23 m of 7.00 m (no star)",
+    "score 4.23 m of 9.00 m (no star)",
+  ]
+  expect tab.is_visible("A new house record!")
+  expect tab.name_of(css(".newspaper")).ends_with("The critics give one star out of four.")
+  expect printed_stars(tab) == 1
+  tab.click("Playbill")
+  expect tab.count(css(".newspaper")) == 0
+  tab.reload()
+  expect text_of(tab, ".offer p")
+    == "House record: 4.23 m, Best: two stars out of four, House record: 6.10 m"
+}
+
+test "case 7: a night's stars count even with a lower score, but not if it's started over" {
+  set_time_limit(4m)
+  tab = take_stage(kind: "Opening night")
+  tab.store(:local, "opening_night", `{"height":900,"stars":0}`)
+  build_for_twelve(tab)
+  wait(2s)
+  expect tab.count(css(".star.earned")) == 1
+  if each(true, false) {
+    tab.press("p")
+    tab.click("Start over")
+    expect tab.stored(:local, "opening_night") == `{"height":900,"stars":0}`
+  } else {
+    wait(55s)
+    expect becomes_true(25s, () => tab.is_visible("House record: 9.00 m"))
+    expect tab.stored(:local, "opening_night") == `{"height":900,"stars":1}`
+    tab.click("Encore")
+  }
+
+  expect tab.is_visible("No deadline") and tab.name_of(css(".stars")) == "no stars out of four"
+  expect tab.stored(:local, "best") is none
 }

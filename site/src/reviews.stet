@@ -2,7 +2,7 @@
 import icons { Icon }
 import ./play
 import ./rules/critics { Review }
-import ./words { announcement, demand, stars_out_of_four }
+import ./words { announcement, demand, meters, stars_out_of_four }
 
 pub view Reviews() {
   live critics = play.show.critics
@@ -20,6 +20,21 @@ pub view Reviews() {
       if @critics.marks.last() is some(mark) { {announcement(mark)} }
     </p>
   </section>
+}
+
+// The three marks and the score, each against its target.
+pub view Marks() {
+  <ol class="marks">
+    for mark in play.show.critics.marks {
+      <li>
+        <span class="eyebrow">"{mark.review.name} "</span>
+        <strong>{meters(mark.height)}</strong>
+        <small>" of {meters(mark.review.target)}"</small>
+        <Star is_earned={mark.has_star()}/>
+        <span class="sr-only">if mark.has_star() { "(a star)" } else { "(no star)" }</span>
+      </li>
+    }
+  </ol>
 }
 
 view Star(is_earned: Bool) {

@@ -2,10 +2,11 @@
 import browser
 import math { tau }
 import ./photograph { photograph }
-import ./story { Facts, verdict }
+import ./story { Facts, printed_stars, verdict }
 import ../paint/brush { ink, serif }
+import ../rules/critics { Review, Stars }
 import ../rules/show { Show }
-import ../words { meters }
+import ../words { meters, stars_out_of_four }
 
 const sheet_width = 900.0
 const sheet_height = 1200.0
@@ -24,6 +25,8 @@ const column_left = 650.0
 const column_width = 214.0
 const column_middle = column_left + column_width / 2.0
 const box_measure = column_width - 24.0
+const advertisement_top = 790.0
+const advertisement_height = 158.0
 
 pub fn print_front_page(pen: CanvasRenderingContext2D, show: Show) {
   scale = F64(pen.canvas.width) / sheet_width
@@ -75,13 +78,43 @@ fn print_column(pen: CanvasRenderingContext2D, paragraphs: [Text]) {
 }
 
 fn print_advertisement(pen: CanvasRenderingContext2D) {
-  top = 790.0
-  pen.stroke_rect(column_left + 1.0, top, column_width - 2.0, 158)
+  top = advertisement_top
+  pen.stroke_rect(column_left + 1.0, top, column_width - 2.0, advertisement_height)
   pen.text_align = :center
   pen.font = "bold 42px {gothic}"
   pen.fill_text("GRIPE’S GLUE", column_middle, top + 58.0, max_width: box_measure)
   pen.font = "italic 24px {serif}"
   _ = print_wrapped(pen, "Banned in every music hall.", column_middle, top + 100.0, box_measure)
+}
+
+// The critics take over the advertisement's box.
+fn print_stars(pen: CanvasRenderingContext2D, stars: Stars) {
+  top = advertisement_top
+  pen.fill_style = newsprint
+  pen.fill_rect(column_left + 3.0, top + 2.0, column_width - 6.0, advertisement_height - 4.0)
+  pen.fill_style = ink
+  pen.text_align = :center
+  pen.font = "bold 26px {serif}"
+  pen.fill_text("THE CRITICS", column_middle, top + 38.0)
+  pen.font = "italic 24px {serif}"
+  pen.fill_text(stars_out_of_four(stars), column_middle, top + 136.0, max_width: box_measure)
+  pen.fill_style = red_ink
+  pen.line_width = 2
+  for index in 0..Review.all.size {
+    trace_star(pen, column_middle + 48.0 * (F64(index) - 1.5), top + 80.0)
+    if index < stars { pen.fill() }
+    pen.stroke()
+  }
+}
+
+fn trace_star(pen: CanvasRenderingContext2D, x: F64, y: F64) {
+  pen.begin_path()
+  for corner in 0..10 {
+    (angle, reach) = (F64(corner) * tau / 10.0, if corner % 2 == 0 { 22.0 } else { 9.5 })
+    pen.line_to(x + reach * angle.sin(), y - reach * angle.cos())
+  }
+
+  pen.close_path()
 }
 
 // Returns the baseline of the line that would come next.
@@ -101,7 +134,7 @@ fn print_wrapped(pen: CanvasRenderingContext2D, text: Str, x: F64, top: F64, wid
   baseline + 29.0
 }
 
-// Fills the box at the foot of the column, over whatever it said before.
+// Fills the box at the foot of the column, over whatever it said before, and adds any stars.
 pub fn print_stop_press(pen: CanvasRenderingContext2D, show: Show) {
   top = 966.0
   has_landed = show.phase() == :over
@@ -122,4 +155,5 @@ pub fn print_stop_press(pen: CanvasRenderingContext2D, show: Show) {
   }
 
   _ = print_wrapped(pen, comment, column_middle, top + 148.0, box_measure)
+  if printed_stars(show) is some(stars) { print_stars(pen, stars) }
 }

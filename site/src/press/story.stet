@@ -1,4 +1,5 @@
 // What the newspaper says about a show. Heights are in centimeters.
+import ../rules/critics { Stars }
 import ../rules/drums { Drum }
 import ../rules/furniture { Furniture }
 import ../rules/show { Show }
@@ -9,6 +10,8 @@ pub data Facts {
   height: Int,
   aloft: Int,
   lost: Int,
+  // A rehearsal has none. Elsewhere, a piece that fell may be back in the air.
+  lost_property: Int?,
   topmost: Furniture?,
   most_laden: Drum,
   heaviest_load: Int,
@@ -24,6 +27,11 @@ pub fn Facts.new(show: Show) -> Facts {
     height: show.height_at_sixty,
     aloft: aloft.size,
     lost: show.pile.bodies.size - aloft.size,
+    lost_property: if show.kind is :opening_night {
+      some(show.deliveries.lost_property.size)
+    } else {
+      none
+    },
     topmost: aloft.last()?.kind,
     most_laden,
     heaviest_load: show.loads[Int(most_laden)],
@@ -54,7 +62,11 @@ pub fn Facts.summary(self) -> Text {
 pub fn Facts.paragraphs(self) -> List<Text> {
   [
     "On the stroke of sixty last night, witnesses counted {@aloft.with_noun("piece", "pieces")} of furniture in the air.",
-    if @lost == 0 {
+    if @lost_property == 0 {
+      "Lost property stood empty, and its clerk was said to be suspicious."
+    } else if @lost_property is some(pieces) {
+      "Lost property was holding {pieces}, to be called for."
+    } else if @lost == 0 {
       "Nothing had fallen on the orchestra, who were said to be suspicious."
     } else {
       "The orchestra pit had already taken delivery of {@lost}."
@@ -65,6 +77,11 @@ pub fn Facts.paragraphs(self) -> List<Text> {
       "Drummer No. {@most_laden.period} played on under {@heaviest_load} kilos. “I could hardly hear myself,” he said."
     },
   ]
+}
+
+// The critics have their say once an opening night's curtain has fallen.
+pub fn printed_stars(show: Show) -> Stars? {
+  if show.kind is :opening_night and show.phase() is :over { show.critics.stars() } else { none }
 }
 
 // How the landing went.

@@ -1,6 +1,6 @@
 import ../rules/furniture { delivery }
 import ../rules/geometry { point }
-import ../rules/show { Hold }
+import ../rules/show { Hold, ShowKind }
 
 test "the reporter notes what's in the air, what's on top and what was lost" {
   // This delivery opens with the table, which is set down so far out that it falls.
@@ -31,4 +31,28 @@ test "the verdict compares the heights before and after the leap" {
   expect verdict(600, 301) == "Most of it held."
   expect verdict(600, 300) == "It was lovely while it lasted."
   expect verdict(100, 140) == "It landed taller!"
+}
+
+test "on an opening night, a piece that fell and came back isn't reported as lost" {
+  var show = Show.with_order([:dining_table], :opening_night)
+  show.place(Hold { at: point(2.5, 9.0) })
+  while show.count() < 46 { _ = show.tick() }
+  expect Facts(show).paragraphs()[1] == "Lost property was holding 1, to be called for."
+  while show.count() < 47 { _ = show.tick() }
+  show.place(Hold { at: point(0.0, 9.0) })
+  while show.phase() != :frozen { _ = show.tick() }
+  expect Facts(show).aloft == 1
+    and Facts(show).paragraphs()[1].starts_with("Lost property stood empty")
+}
+
+test "the stars are printed only for an opening night, once its curtain has fallen" {
+  kind = each(ShowKind.all)
+  var show = Show(1, kind: kind)
+  show.place(Hold { at: point(0.0, 9.0) })
+  while show.phase() != :over {
+    expect printed_stars(show) is none
+    _ = show.tick()
+  }
+
+  expect printed_stars(show) == if kind is :opening_night { some(0) } else { none }
 }
