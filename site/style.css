@@ -134,7 +134,7 @@ dialog.placard > * { margin: 0 }
 .thumbnail { display: block; width: 3.3em; border-radius: 3px; background: #1f555d }
 .first .thumbnail { box-shadow: 0 0 0 2px var(--red) }
 .waiting em { margin-left: auto; white-space: nowrap }
-.waiting em:only-child { margin-inline: auto }
+.waiting em:only-child { margin-inline: auto; text-align: center; white-space: normal }
 .waiting small { display: block; color: #6b5648; font-size: 0.9em }
 
 .placard .time-left { font-size: 0.95em; font-variant-numeric: tabular-nums }
@@ -229,13 +229,13 @@ dialog.placard > * { margin: 0 }
   .playbill h1 span { display: inline; font-size: 1em }
 
   .count, .hall .tally { height: var(--row) }
-  .count { right: 57%; justify-items: center; gap: 0.2em; padding: 0.6em }
+  .count { right: 51%; justify-items: center; gap: 0.2em; padding: 0.6em }
   .falling :is(.count, .lost-property) { visibility: visible }
   .dial { width: 6.2em }
   .opening_night .dial { width: 8em; margin-top: -0.7em }
-  .placard .prompt { font-size: 0.85em; line-height: 1 }
+  .placard .prompt { font-size: 0.8em; line-height: 1 }
 
-  .hall .tally { left: 43%; gap: 0.2em }
+  .hall .tally { left: 49%; gap: 0.2em }
   .tally .height { font-size: 1.7em }
   .waiting { display: flex; justify-content: center; margin-top: 0.2em }
   .waiting li { flex-direction: column; justify-content: center; gap: 0.1em }

@@ -72,3 +72,15 @@ test "an opening night's dial marks the arrivals and names the critics' counts" 
     expect (tab.attribute(marker, "class") == "arrival return") == (count >= 47)
   }
 }
+
+test "on a phone, the names of four drums fit under the dial" {
+  set_time_limit(120s)
+  tab = take_stage(kind: each("Opening night", "Rehearsal"))
+  tab.resize(390, 844)
+  tab.set_frame_rate(4)
+  tab.press("space")
+  wait(11500ms)
+  expect tab.is_visible("Next: the two-drum, three-drum, four-drum and six-drum!")
+  (words, placard) = (tab.bounding_box(css(".prompt")), tab.bounding_box(css(".count")))
+  expect words.y + words.height <= placard.y + placard.height - 8.0
+}
