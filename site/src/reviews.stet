@@ -31,7 +31,9 @@ pub view Marks() {
         <strong>{meters(mark.height)}</strong>
         <small>" of {meters(mark.review.target)}"</small>
         <Star is_earned={mark.has_star()}/>
-        <span class="sr-only">if mark.has_star() { "(a star)" } else { "(no star)" }</span>
+        <span class="sr-only">
+          if mark.has_star() { "(a star)" } else { "(no star)" }
+        </span>
       </li>
     }
   </ol>

@@ -29,15 +29,40 @@ pub type Deliveries {
   // The first of these has been there longest.
   pub readonly lost_property: List<Piece> = [],
 }
+  // No two pieces are alike, and each is in exactly one place. No other piece is in any.
+  claim every index, piece in @pieces { piece.number == index }
+  claim every piece: Piece {
+    @to_come.count_of(piece)
+        + @waiting.count(it => it.piece == piece)
+        + @on_stage.count(it => it.piece == piece)
+        + @lost_property.count_of(piece)
+      == @pieces.count_of(piece)
+  }
+
+// What holds once an opening night's count has started. Pieces arrive only on odd counts, so their
+// deadlines are two counts apart: one for the empty hand, and one for the next piece.
+pub spec fn Deliveries.is_on_schedule(self, tick: Int) -> Bool {
+  @hand_tick <= tick + ticks_per_count and every index, arrival in @waiting {
+    arrival.deadline is some(deadline)
+      and deadline % (2 * ticks_per_count) == ticks_per_count
+      and tick < deadline <= min(tick + 6 * ticks_per_count, 59 * ticks_per_count)
+      and deadline >= @hand_tick + ticks_per_count
+      and every earlier in 0..index { (@waiting[earlier].deadline else deadline) < deadline }
+  }
+}
 
 // Every piece is there from the start, and none has a deadline.
 pub fn Deliveries.all_at_once(order: [Furniture]) -> Deliveries {
+  claim result.pieces.map(piece => piece.kind) == order
+
   pieces = numbered(order)
   Deliveries { waiting: pieces.map(piece => Arrival { piece }), pieces }
 }
 
 // Only the first piece is there from the start. It has no deadline, since it starts the count.
 pub fn Deliveries.one_by_one(order: [Furniture]) -> Deliveries {
+  claim result.pieces.map(piece => piece.kind) == order
+
   pieces = numbered(order)
   first = pieces.first() else return Deliveries { pieces }
   Deliveries { waiting: [Arrival { piece: first }], to_come: pieces[1..], pieces }
@@ -54,6 +79,10 @@ pub fn Deliveries.in_hand(self, tick: Int) -> Arrival? {
 // The piece in hand has become this body of the pile.
 pub fn Deliveries.set_down(edit self, tick: Int, body: Int) {
   require @in_hand(tick) is not none
+  claim @waiting == old @waiting[1..] and @hand_tick == tick + ticks_per_count
+  claim @on_stage == old @on_stage + [Placement { piece: old @waiting[0].piece, body }]
+  claim @pieces == old @pieces and @to_come == old @to_come and @lost_property == old @lost_property
+  claim if old @is_on_schedule(tick) or old @waiting.size == 1 { @is_on_schedule(tick) }
 
   @on_stage.push(Placement { piece: @waiting.remove(0).piece, body })
   @hand_tick = tick + ticks_per_count
@@ -64,31 +93,85 @@ pub type Change = handover | withdrawal
 
 // Does whatever is due on this tick of an opening night. `in_pit` has an entry for each body.
 pub fn Deliveries.advance(edit self, tick: Int, in_pit: [Bool]) -> Change? {
-  var lost = @on_stage.filter(it => in_pit[it.body]).map(it => it.piece)
-  @on_stage.retain(it => not in_pit[it.body])
-  is_overdue = @waiting.first() is some(first) and first.deadline == tick
-  if is_overdue {
-    lost.push(@waiting.remove(0).piece)
-    @hand_tick = tick + ticks_per_count
+  claim @pieces == old @pieces
+  claim if old @is_on_schedule(tick - 1) { @is_on_schedule(tick) }
+
+  // A piece is withdrawn just on its deadline, and until then nothing takes its place.
+  claim (result == :withdrawal) == (old @waiting.first()?.deadline == tick)
+  claim if result == :withdrawal { @hand_tick == tick + ticks_per_count }
+  claim if result != :withdrawal and not old @waiting.is_empty() {
+    @waiting.first() == old @waiting.first() and @hand_tick == old @hand_tick
   }
 
-  lost.sort_by(piece => piece.number)
-  @lost_property.append(lost)
-  if take_due(edit @to_come, edit @lost_property, tick) is some(piece) {
-    if @waiting.is_empty() { @hand_tick = max(@hand_tick, tick) }
-    @waiting.push(Arrival { piece, deadline: tick + allowed_ticks })
-  }
+  claim if old @waiting.is_empty() and not @waiting.is_empty() { @hand_tick >= tick }
+  claim (result == :handover) == (@hand_tick == tick and not @waiting.is_empty())
 
+  is_overdue = @waiting.first()?.deadline == tick
+  @collect_lost(is_overdue, in_pit)
+  if is_overdue { @hand_tick = tick + ticks_per_count }
+  if tick % ticks_per_count == 0 { @deliver(tick / ticks_per_count) }
   if is_overdue { return :withdrawal }
   if tick == @hand_tick and not @waiting.is_empty() { :handover } else { none }
 }
 
-fn take_due(edit to_come: List<Piece>, edit lost_property: List<Piece>, tick: Int) -> Piece? {
-  if tick % ticks_per_count != 0 { return none }
-  count = tick / ticks_per_count
-  if arrival_counts.has(count) and not to_come.is_empty() { return to_come.remove(0) }
-  if return_counts.has(count) and not lost_property.is_empty() { return lost_property.remove(0) }
-  none
+// Lost property takes in the pieces that are in the pit, and the one in hand if it's overdue.
+fn Deliveries.collect_lost(edit self, is_overdue: Bool, in_pit: [Bool]) {
+  proved require not (is_overdue and @waiting.is_empty())
+  claim @pieces == old @pieces and @to_come == old @to_come and @hand_tick == old @hand_tick
+  claim @waiting == old @waiting[Int(is_overdue)..]
+  claim @on_stage == old @on_stage.filter(it => not in_pit[it.body])
+
+  // They join the end, in the order of the original delivery.
+  spec earlier = old @lost_property.size
+  claim @lost_property.size >= earlier and @lost_property[..earlier] == old @lost_property
+  claim every index in earlier + 1..@lost_property.size {
+    @lost_property[index - 1].number <= @lost_property[index].number
+  }
+
+  var lost = List<Piece>(), staying = List<Placement>()
+  for index, placed in @on_stage {
+    invariant staying == @on_stage[..index].filter(it => not in_pit[it.body])
+    invariant every piece: Piece {
+      lost.count_of(piece) + staying.count(it => it.piece == piece)
+        == @on_stage[..index].count(it => it.piece == piece)
+    }
+
+    if in_pit[placed.body] { lost.push(placed.piece) } else { staying.push(placed) }
+  }
+
+  @on_stage = staying
+  if is_overdue { lost.push(@waiting.remove(0).piece) }
+  lost.sort_by(piece => piece.number)
+  @lost_property.append(lost)
+}
+
+fn Deliveries.deliver(edit self, count: Int) {
+  spec due = match count {
+    1 | 7 | 11 | 13 | 17 | 19 | 23 | 29 | 31 | 37 | 41 | 43 => old @to_come.first()
+    47 | 49 | 53 => old @lost_property.first()
+    else => none
+  }
+
+  claim @pieces == old @pieces and @on_stage == old @on_stage
+  claim if due is some(piece) {
+    @waiting == old @waiting + [Arrival { piece, deadline: (count + 6) * 240 }]
+      and @hand_tick
+        == if old @waiting.is_empty() { max(old @hand_tick, count * 240) } else { old @hand_tick }
+  } else {
+    identical(self, old self)
+  }
+
+  piece = if arrival_counts.has(count) and not @to_come.is_empty() {
+    @to_come.remove(0)
+  } else if return_counts.has(count) and not @lost_property.is_empty() {
+    @lost_property.remove(0)
+  } else {
+    return
+  }
+
+  tick = count * ticks_per_count
+  if @waiting.is_empty() { @hand_tick = max(@hand_tick, tick) }
+  @waiting.push(Arrival { piece, deadline: tick + allowed_ticks })
 }
 
 // A turn of lost property's has no piece while there's nothing there.

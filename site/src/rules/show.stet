@@ -65,12 +65,22 @@ pub type Show {
   claim @ticks >= 0
   // A show can't end while a beat is still to come.
   claim if @is_over { @ticks > thaw_tick }
+  // Until an opening night's count starts, there's only the first piece.
+  claim if @kind is :opening_night and @pile.bodies.is_empty() {
+    @ticks == 0 and @deliveries.waiting.size <= 1
+  }
+  claim if @kind is :opening_night and not @pile.bodies.is_empty() {
+    @deliveries.is_on_schedule(@ticks)
+  }
 
 pub fn Show.new(seed: Int, kind: ShowKind = :rehearsal) -> Show {
   Show.with_order(delivery(seed), kind, seed: seed)
 }
 
 pub fn Show.with_order(order: [Furniture], kind: ShowKind, seed: Int = 0) -> Show {
+  claim result.kind == kind and result.deliveries.pieces.map(piece => piece.kind) == order
+  claim result.critics.is_up_to(result.count())
+
   deliveries = match kind {
     :opening_night => Deliveries.one_by_one(order)
     :rehearsal => Deliveries.all_at_once(order)
@@ -138,6 +148,9 @@ pub fn Show.place(edit self, hold: Hold) {
   // It's never refused while there's a piece in hand, and it can't move the count or end the show.
   claim @pile.bodies.size == old @pile.bodies.size + (if old @in_hand() is none { 0 } else { 1 })
   claim @ticks == old @ticks and @is_over == old @is_over
+  claim @kind == old @kind
+    and @critics == old @critics
+    and @deliveries.pieces == old @deliveries.pieces
 
   body = @landing(hold) else return
   @deliveries.set_down(@ticks, @pile.bodies.size)
@@ -216,6 +229,49 @@ pub fn Show.tick(edit self) -> List<Cue> {
   claim result.has(:curtain) == (@is_over and not old @is_over)
   claim if result.has(:curtain) { @height == standing_height(@pile.bodies) }
   claim if not is_running { identical(self, old self) and result.is_empty() }
+
+  // A piece that comes to hand on an opening night has a whole count or more left. It then stays
+  // until that time is up, and no piece is withdrawn that wasn't in hand.
+  claim result.has(:hand(:handover)) == (is_running and @is_handing_over())
+  claim if old @in_hand() is none and @in_hand() is not none and @kind is :opening_night {
+    result.has(:hand(:handover)) and @ticks_left() is some(left) and left >= ticks_per_count
+  }
+
+  claim if is_running and @kind is :opening_night and old @in_hand() is not none {
+    old @ticks_left() is some(left)
+      and if left == 1 {
+        result.has(:hand(:withdrawal))
+      } else {
+        @in_hand() == old @in_hand() and @ticks_left() == left - 1
+      }
+  }
+
+  claim if result.has(:hand(:withdrawal)) { old @in_hand() is not none and old @ticks_left() == 1 }
+
+  // No star is taken back, and a rehearsal has no arrivals, withdrawals or critics.
+  claim @kind == old @kind
+    and @deliveries.pieces == old @deliveries.pieces
+    and @critics.keeps(old @critics)
+  claim if @kind is :rehearsal { @deliveries == old @deliveries and @critics == old @critics }
+
+  // The critics read what's standing before the jolt, and lastly the score.
+  spec is_reviewed =
+    is_running and old @kind is :opening_night and old @critics.is_up_to(old @count())
+  spec is_reading = is_reviewed and (old @ticks + 1) % ticks_per_count == 0
+  claim if is_reviewed and not @is_over { @critics.is_up_to(@count()) }
+  claim if is_reading and @count() is 12 | 20 | 30 {
+    @critics.first_reading == standing_height(stepped.bodies)
+  }
+
+  claim if is_reading and @count() is 13 | 21 | 31 {
+    old @critics.first_reading is some(first)
+      and @critics.marks.last()?.height == min(first, standing_height(stepped.bodies))
+  }
+
+  claim if @ticks % ticks_per_count != 0 and not @is_over { @critics == old @critics }
+  claim if is_reviewed and @is_over {
+    @critics.marks.size == 4 and @critics.marks[3].height == @height
+  }
 
   phase = @phase()
   if phase is :ready | :over { return [] }
