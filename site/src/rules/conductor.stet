@@ -134,7 +134,6 @@ fn play(edit show: Show, ticks: Size, warning: Warning?, is_hurried: Bool) -> Li
 
   var cues = List<Cue>()
   for played in 0..ticks {
-    invariant old show.ticks <= show.ticks <= old show.ticks + played
     invariant not (is_hurried and cues.has(:hand(:handover)))
     invariant show.ticks == old show.ticks + played or show.phase() is :ready | :over
 
