@@ -1,6 +1,6 @@
 # Still Standing at Sixty
 
-A one-minute game on a 2D canvas. Five drummers strike every 2nd, 3rd, 4th, 5th and 6th count, and you stack thirteen pieces of furniture on their drums. Weight muffles a drum. On sixty all five strike, a flashbulb catches the tower in the air for the front page, and you score the height that's still standing when it has come down.
+A one-minute game on a 2D canvas. Five drummers strike every 2nd, 3rd, 4th, 5th and 6th count, and you stack thirteen pieces of furniture on their drums. Weight muffles a drum. On sixty all five strike, a flashbulb catches the tower in the air for the front page, and you score the height that's still standing when it has come down. On an opening night the pieces come with deadlines, and critics measure the tower on twelve, twenty and thirty.
 
 It's written in Stet, whose pages are experimental. It has been tried only in Chromium.
 
@@ -40,7 +40,7 @@ Deliveries:
 - A piece that isn't down six counts after it arrived is withdrawn. A drag that was holding it sets nothing down, though one that began after the withdrawal can set down the next.
 - Hurry switches off whenever a piece comes to hand, and none of that piece's time goes by at the hurried tempo. As with any change of tempo, a wind-up that's under way is given again.
 - Arrivals and withdrawals make no sound.
-- A pause stops a piece's time. After Carry on you can set it down at once, except by a second click on the spot where that button was, which is taken for a double click.
+- A pause stops a piece's time. After Carry on you can set it down at once, except that for 350 ms a click or tap on the spot that you just pressed is taken for a double click.
 
 Lost property:
 - A piece joins it when it's withdrawn or reaches the orchestra pit. Ties go in the order of the original delivery.
@@ -50,7 +50,7 @@ The critics:
 - They read the standing height as the drums strike on 12, 20 and 30, and again a count later, before any strike. The lower reading is the mark.
 - A mark of at least 3.00 m on 12 earns a star, as does 5.00 m on 20, and 7.00 m on 30. A score of at least 9.00 m earns a fourth. Each star stands by itself, and is never taken back.
 - Their next target is a line across the stage, and the camera pulls back to keep it in view. After the mark for 30, it's the score's 9.00 m.
-- The best height and the most stars are kept separately, each from any show that reached its curtain. The front page prints the stars once the curtain has fallen.
+- The best height and the most stars are kept separately, each from any show that reached its curtain. The front page reports what's in lost property, and prints the stars once the curtain has fallen.
 
 ### If the browser stops the sound
 
@@ -67,7 +67,7 @@ The proofs are about the code in rules/, and say nothing of a call that panics o
 **Every jolt comes from a beat that you can see and hear approaching.**
 - Proved of the count: each strike is announced half a count ahead, and again as it lands. No count is announced at any other time, none is skipped, and a show can't end by itself before its last beat.
 - Proved of the furniture: a tick does at most one step of the physics, and then one jolt if a beat lands. That jolt is by the very beat that's handed to the page, with the loads as they're weighed at that moment. A wind-up has the loads that the gauges show, so a piece that's set down after it still muffles the strike. Setting a piece down moves no other, and gives it no speed.
-- Proved of the frames, for any length and tempo: a strike lands at least 125 ms after the frame that gave out its wind-up, by the frames' own clock. After an interruption, or a sudden stall of half a second, the wind-up is given again and the strike waits for it. The band waits for nothing else, though a frame plays at most 250 ms. The compiler checks that the page has no other way to move the count on.
+- Proved of the frames, for any length and tempo: a strike lands at least 125 ms after the frame that gave out its wind-up, by the frames' own clock. After an interruption, or a sudden stall of half a second, the wind-up is given again and the strike waits for it. The band waits for nothing else, though a frame plays at most 250 ms, and a hurried frame ends as one of an opening night's pieces comes to hand. The compiler checks that the page has no other way to move the count on.
 - Only tested: that the page draws and sounds those warnings for every drum; that it counts a pause, unmuting, the sound's return and a change of tempo as interruptions; and that a step of the physics doesn't shove furniture which is already moving. In the air a piece feels only gravity and drag. In sixteen careless shows, between strikes and new pieces, no tick adds 3 joules, and the furniture never has a joule more than its most in the half second before. None of 320 jams gains any energy.
 
 **An undisturbed stack stays perfectly still.**
@@ -81,6 +81,22 @@ The proofs are about the code in rules/, and say nothing of a call that panics o
 
 It's also proved that no drum strikes on fifty-nine, that all five strike on sixty and on no other count, that nothing can be set down after that, that nothing moves during the freeze, and that the final height is measured as the curtain falls. Measuring it, the leap, the record, the newspaper and the controls are only tested. The leap's test asks for 10 cm of air in the flash under each piece that was at rest, less whatever height it lost by being hooked, clamped, knocked or spun.
 
+**On an opening night, each piece is in exactly one place.**
+- Proved: every piece of the delivery is listed just once, as still to come, waiting or in hand, on the stage, or in lost property, and nothing else is listed. Pieces join the end of lost property, with ties in the order of the delivery.
+- Only tested: that a delivery has thirteen pieces, and that those listed on the stage are the very ones that stand there and haven't reached the pit. The whole timetable, with its returns, is compared with a plain model.
+
+**Every piece that arrives stays in your hand for a whole count, unless you set it down sooner.**
+- Proved: a piece has at least a count left when it comes to hand, and stays until its deadline, which is never after fifty-nine. No piece is withdrawn that wasn't in hand. A hurried frame plays none of the time of a piece that comes to hand in it.
+- Only tested: that the page then switches Hurry off, calls off a withdrawn piece's drag, and takes a press straight after Carry on.
+
+**Arrivals, withdrawals and critics never move the furniture or change a beat.**
+- Proved: all that's said above of the count and the furniture holds in both kinds of show.
+- Only tested: that four careless opening nights, replayed as rehearsals, have the same beats and end with the same pile, and that arrivals and withdrawals are silent.
+
+**The critics' marks are fair, and no star is taken back.**
+- Proved: each mark is the lower of the heights standing on its count and the next, before the jolt, and the last is the score. A mark has a star just when it reaches its target. A mark never changes, and the stars never get fewer. A rehearsal gets no marks.
+- Only tested: measuring the height, what the page and the paper show, and saving the records.
+
 **Where there's sound, you hear each beat coming, and hear that weight has muffled it.**
 - Only tested: the page tests check which notes are played. test/sound.mjs records what Chromium's Web Audio makes of them, for the two-drum alone. On a fresh page its wind-up is heard, and then a louder strike, and under the piano that strike is quieter, shorter and duller. Nobody has listened to it.
 
@@ -92,9 +108,9 @@ It's also proved that no drum strikes on fifty-nine, that all five strike on six
 
 The page is in site/src, and the scripts that listen to it are in test/.
 
-- rules/ has the game and its physics, with no vars or views. Begin at show.stet. conductor.stet turns the page's frames into the show's ticks, and hearing.stet decides when lost sound pauses it.
+- rules/ has the game and its physics, with no vars or views. Begin at show.stet. deliveries.stet keeps track of the pieces, critics.stet gives the marks, conductor.stet turns the page's frames into the show's ticks, and hearing.stet decides when lost sound pauses it.
 - paint/ draws the stage, and press/ makes the newspaper.
 - play.stet holds the state. stage.stet has the frame loop and the pointer, and app.stet puts the views together.
 - voices.stet turns the rules' cues into notes, which speaker.stet plays.
 
-The page uses Stet's look, dialog and icons. It leaves out widgets/shortcuts, which runs a command when a key is pressed, because the arrows also have to be followed while they're held and when they're released.
+The page uses Stet's look, dialog and icons. It leaves out widgets/shortcuts, which runs a command when a key is pressed, because the arrows also have to be followed while they're held and when they're released. It also leaves out extra/data_table for the result's marks, which are a fixed list of four with nothing to sort or search, and have to fit above the stage on a phone.
