@@ -34,7 +34,11 @@ pub spec fn Critics.is_up_to(self, count: Int) -> Bool {
 
 pub fn Critics.new() -> Critics { Critics {} }
 
-pub fn Critics.stars(self) -> Stars { @marks.count(mark => mark.has_star()) }
+pub fn Critics.stars(self) -> Stars {
+  claim result == @marks.count(mark => mark.height >= [300, 500, 700, 900][Int(mark.review)])
+
+  @marks.count(mark => mark.has_star())
+}
 
 pub fn Critics.next_review(self) -> Review? { Review.all.get(@marks.size) }
 
