@@ -16,6 +16,7 @@ It's written in Stet, whose pages are experimental. It has been tried only in Ch
 | Turn it | Right-click or Control-click | Turn | R |
 | Set it down where its ghost is | Click | Let go | Space |
 | Triple the tempo, until count 57 | Hurry | Hurry | H |
+| Add two counts to the piece in hand, on an opening night | More time | More time | T |
 | Pause | Pause | Pause | P or Escape |
 
 - The playbill offers an **Opening night**, which has deadlines and critics, and a **Rehearsal**, which has neither. Encore and Start over repeat the same kind, and the result and the Interval card lead back to the playbill.
@@ -37,10 +38,18 @@ It's written in Stet, whose pages are experimental. It has been tried only in Ch
 Deliveries:
 - The first piece has no deadline. The others arrive on 1, 7, 11, 13, 17, 19, 23, 29, 31, 37, 41 and 43, which the dial marks.
 - Pieces come to hand in order of arrival, upright, and never sooner than a count after the last was set down or withdrawn.
-- A piece that isn't down six counts after it arrived is withdrawn. A drag that was holding it sets nothing down, though one that began after the withdrawal can set down the next.
+- A piece that isn't down six counts after it arrived is withdrawn, unless it's been given more time. A drag that was holding it sets nothing down, though one that began after the withdrawal can set down the next.
 - Hurry switches off whenever a piece comes to hand, and none of that piece's time goes by at the hurried tempo. As with any change of tempo, a wind-up that's under way is given again.
 - Arrivals and withdrawals make no sound.
 - A pause stops a piece's time. After Carry on you can set it down at once, except that for 350 ms a click or tap on the spot that you just pressed is taken for a double click.
+
+More time:
+- It adds two counts to the deadline of the piece in hand, at once, and a drag carries on. You have three each night, and may spend several on one piece. The button shows how many remain.
+- The time belongs to that arrival alone. No other deadline moves, and a piece that comes back from lost property has six counts again.
+- It makes no sound and leaves Hurry as it is. Arrivals, critics, stars and records are as usual.
+- A press that can't be granted changes nothing and isn't spent, and the button is greyed out meanwhile. That's so with none left, with an empty hand, for the first piece, during a pause, and where the deadline would pass fifty-nine.
+- It's also refused where the next piece could be left with less than a whole count in hand, whether or not that piece has arrived yet. So the pieces that arrive on 11, 17, 29 and 41 can't have more time, those on 7, 13, 19 and 37 can have it once, and those on 1, 23 and 31 twice.
+- A turn of lost property's counts as a next piece until it has gone by, even while nothing is lost, since something may yet fall. So the piece that arrives on 43 can have more time once, again if 47 brings nothing, and a third time if 49 doesn't either.
 
 Lost property:
 - A piece joins it when it's withdrawn or reaches the orchestra pit. Ties go in the order of the original delivery.
@@ -49,7 +58,7 @@ Lost property:
 The critics:
 - They read the standing height as the drums strike on 12, 20 and 30, and again a count later, before any strike. The lower reading is the mark.
 - A mark of at least 3.00 m on 12 earns a star, as does 5.00 m on 20, and 7.00 m on 30. A score of at least 9.00 m earns a fourth. Each star stands by itself, and is never taken back.
-- Their next target is a line across the stage, and the camera pulls back to keep it in view. After the mark for 30, it's the score's 9.00 m.
+- Their next target is a line across the stage, and the camera pulls back to keep it in view. After the mark for 30, it's the score's 9.00 m. The tag with your counts left drops below their words wherever the two would meet.
 - The best height and the most stars are kept separately, each from any show that reached its curtain. The front page reports what's in lost property, and prints the stars once the curtain has fallen.
 
 ### If the browser stops the sound
