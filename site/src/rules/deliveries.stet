@@ -1,4 +1,5 @@
 // Where each piece of furniture is, from before it arrives until the show is over.
+import ./drums { last_count }
 import ./furniture { Furniture }
 import ./show { ticks_per_count }
 
@@ -9,6 +10,10 @@ pub const arrival_counts: List<Int> = [1, 7, 11, 13, 17, 19, 23, 29, 31, 37, 41,
 pub const return_counts: List<Int> = [47, 49, 53]
 
 const allowed_ticks = 6 * ticks_per_count
+
+// An extension is a press of More time that's granted.
+const extension_ticks = 2 * ticks_per_count
+const extensions_per_night = 3
 
 // The number is the piece's place in the original delivery, and tells two chairs apart.
 pub data Piece { key number: Int, kind: Furniture }
@@ -28,6 +33,7 @@ pub type Deliveries {
   pub readonly on_stage: List<Placement> = [],
   // The first of these has been there longest.
   pub readonly lost_property: List<Piece> = [],
+  pub readonly extensions_left: Int = extensions_per_night,
 }
   // No two pieces are alike, and each is in exactly one place. No other piece is in any.
   claim every index, piece in @pieces { piece.number == index }
@@ -86,6 +92,33 @@ pub fn Deliveries.set_down(edit self, tick: Int, body: Int) {
 
   @on_stage.push(Placement { piece: @waiting.remove(0).piece, body })
   @hand_tick = tick + ticks_per_count
+}
+
+pub fn Deliveries.can_extend(self, tick: Int) -> Bool {
+  deadline = @in_hand(tick)?.deadline else return false
+  @extensions_left > 0 and deadline + extension_ticks <= @latest_deadline(tick)
+}
+
+// The piece in hand has to leave the next one a count for the empty hand, and a whole count in it.
+// Something may yet fall, so a turn of lost property's is counted on until it has gone by.
+fn Deliveries.latest_deadline(self, tick: Int) -> Int {
+  next_deadline = if @waiting.get(1)?.deadline is some(deadline) {
+    deadline
+  } else if @forecast(tick / ticks_per_count) is some(next) {
+    next.count * ticks_per_count + allowed_ticks
+  } else {
+    return (last_count - 1) * ticks_per_count
+  }
+
+  next_deadline - 2 * ticks_per_count
+}
+
+// Gives the piece in hand more time, if it can have it.
+pub fn Deliveries.extend(edit self, tick: Int) {
+  if @can_extend(tick) and edit @waiting[0].deadline is some(deadline) {
+    deadline += extension_ticks
+    @extensions_left -= 1
+  }
 }
 
 // What a tick did to the player's hand.

@@ -97,10 +97,11 @@ fn Fate.held_for(self, is_back: Bool) -> Int {
 // For each half count: the piece in hand, all that have arrived, and lost property.
 data Scene { in_hand: Int?, waiting: List<Int>, lost: List<Int> }
 
-// Plays the deliveries alone, with no furniture to move.
-fn scenes_of(fates: [Fate]) -> List<Scene> {
+// Plays the deliveries alone, with no furniture to move. More time is pressed on these half counts.
+fn scenes_of(fates: [Fate], presses: List<Int> = []) -> List<Scene> {
   var deliveries = Deliveries.one_by_one(trunk_first), scenes = List<Scene>()
   var bodies: List<Int> = [0], in_pit: List<Bool> = [false]
+  var returned = List<Int>()
   deliveries.set_down(0, 0)
   for half in 1..=130 {
     tick = half * 120
@@ -109,12 +110,18 @@ fn scenes_of(fates: [Fate]) -> List<Scene> {
     }
 
     _ = deliveries.advance(tick, in_pit)
+    if half is 94 | 98 | 106
+        and deliveries.waiting.last() is some(arrival)
+        and arrival.deadline == tick + 6 * 240 {
+      returned.push(arrival.piece.number)
+    }
+
+    for _ in 0..presses.count(it => it == half) { deliveries.extend(tick) }
     in_hand = deliveries.in_hand(tick)?.piece.number
     waiting = deliveries.waiting.map(it => it.piece.number)
     scenes.push(Scene { in_hand, waiting, lost: numbers(deliveries.lost_property) })
     number = in_hand else continue
-    is_back = (deliveries.waiting[0].deadline else 0) > 49 * 240
-    if tick == deliveries.hand_tick + fates[number].held_for(is_back) * 120 {
+    if tick == deliveries.hand_tick + fates[number].held_for(returned.has(number)) * 120 {
       deliveries.set_down(tick, bodies.size)
       bodies.push(number)
       in_pit.push(false)
@@ -186,14 +193,37 @@ fn lost_in(places: [Whereabouts]) -> List<Int> {
   oldest_first(places, place => if place is :lost(half) { some(half) } else { none })
 }
 
-fn modeled_scenes(fates: [Fate]) -> List<Scene> {
+// Whether each piece that's waiting or may yet arrive would have a count in hand, if the one in
+// hand were withdrawn on `end`, and the player kept them all.
+fn leaves_time(places: [Whereabouts], now: Int, end: Int) -> Bool {
+  var arrivals = [94, 98, 106].filter(half => half > now), emptied = end
+  for number, place in places {
+    if place is :due(half) | :arrived(half) and number != arrived_in(places)[0] {
+      arrivals.push(half)
+    }
+  }
+
+  for half in arrivals.sorted() {
+    if half + 12 - max(half, emptied + 2) < 2 { return false }
+    emptied = half + 12
+  }
+
+  true
+}
+
+fn modeled_scenes(fates: [Fate], presses: [Int]) -> List<Scene> {
+  var extra = 0, granted = 0
   var places: List<Whereabouts> = [:staged], scenes = List<Scene>(), emptied = 0, held = 0
   for count in [1, 7, 11, 13, 17, 19, 23, 29, 31, 37, 41, 43] { places.push(:due(2 * count)) }
   for half in 1..=130 {
     for number, edit place in places {
       if place == :due(half) { place = :arrived(half) }
       if place == :staged and fates[number].falls == half { place = :lost(half) }
-      if place == :arrived(half - 12) { (place, emptied, held) = (:lost(half), half, 0) }
+    }
+
+    if arrived_in(places).first() is some(number)
+        and places[number] == :arrived(half - 12 - extra) {
+      (places[number], emptied, held, extra) = (:lost(half), half, 0, 0)
     }
 
     if half is 94 | 98 | 106 and lost_in(places).first() is some(number) {
@@ -203,10 +233,18 @@ fn modeled_scenes(fates: [Fate]) -> List<Scene> {
     in_hand = if half >= emptied + 2 { arrived_in(places).first() } else { none }
     scenes.push(Scene { in_hand, waiting: arrived_in(places), lost: lost_in(places) })
     number = in_hand else continue
-    if held < fates[number].held_for(places[number] is :arrived(at) and at >= 94) {
+    :arrived(at) = places[number] else panic("a piece in hand has arrived")
+    for _ in 0..presses.count(it => it == half) {
+      end = at + 12 + extra + 4
+      if granted < 3 and end <= 118 and leaves_time(places, half, end) {
+        (extra, granted) = (extra + 4, granted + 1)
+      }
+    }
+
+    if held < fates[number].held_for(at >= 94) {
       held += 1
     } else {
-      (places[number], emptied, held) = (:staged, half, 0)
+      (places[number], emptied, held, extra) = (:staged, half, 0, 0)
     }
   }
 
@@ -223,7 +261,12 @@ test "whatever I set down and whatever falls, the deliveries agree with a plain 
     Fate { held: generator.below(slowness), held_again: generator.below(slowness), falls }
   })
 
-  expect scenes_of(fates) == modeled_scenes(fates)
+  expect scenes_of(fates) == modeled_scenes(fates, [])
+
+  // The presses are bunched, so that some nights still have all three for their last pieces.
+  first = generator.below(120)
+  presses = List.filled_by(generator.below(30), _ => first + generator.below(30))
+  expect scenes_of(fates, presses: presses) == modeled_scenes(fates, presses)
 }
 
 // The pieces that the books have on the stage are just the bodies that aren't in the pit.
@@ -238,7 +281,7 @@ fn expect_each_piece_in_one_place(show: Show) {
 
 test "in a careless show, no piece is doubled or vanishes, and the forecast comes true" {
   set_time_limit(120s)
-  seed = each(0..4)
+  (seed, is_pressing) = (each(0..4), each(false, true))
   var show = Show(seed, kind: :opening_night), generator = random.new(seed), crashes = 0
   place_on(edit show, 0.0, 2.5)
   while show.phase() != :over {
@@ -247,6 +290,7 @@ test "in a careless show, no piece is doubled or vanishes, and the forecast come
     }
 
     forecast = show.deliveries.forecast(show.count())
+    if is_pressing and generator.below(2000) == 0 { show.extend() }
     crashes += show.tick().count(cue => cue is :crash)
     expect_each_piece_in_one_place(show)
     if forecast is some(it) and it.count == show.count() and it.piece is some(piece) {
@@ -261,7 +305,7 @@ fn heard(cues: [Cue]) -> List<Cue> { cues.filter(cue => cue is not :hand(_)) }
 
 test "the same pieces, set down at the same places and moments, behave alike in a rehearsal" {
   set_time_limit(120s)
-  seed = each(0..4)
+  (seed, is_pressing) = (each(0..4), each(false, true))
   var night = Show(seed, kind: :opening_night), generator = random.new(seed)
   var moves = List<(Int, Hold)>(), cues = List<Cue>()
   while night.phase() != :over {
@@ -271,6 +315,7 @@ test "the same pieces, set down at the same places and moments, behave alike in 
       night.place(hold)
     }
 
+    if is_pressing and generator.below(1100) == 0 { night.extend() }
     cues.append(night.tick())
   }
 
@@ -283,6 +328,7 @@ test "the same pieces, set down at the same places and moments, behave alike in 
 
   rehearsed.append(play_to(edit rehearsal, 99.0))
   expect cues.has(:hand(:withdrawal)) and heard(cues) == rehearsed
+  expect (night.deliveries.extensions_left < 3) == is_pressing
   expect night.pile == rehearsal.pile and night.height == rehearsal.height
 }
 
@@ -291,4 +337,146 @@ test "case 8: in a rehearsal, nothing comes back from the pit" {
   place_on(edit show, 0.0, 2.5)
   expect play_to(edit show, 46.0).has(:crash)
   expect turns_in_hand(edit show, 59).is_empty() and show.in_hand() is none
+}
+
+// Plays on to this count, presses More time, and returns whether that was granted.
+fn press_on(edit show: Show, count: F64) -> Bool {
+  _ = play_to(edit show, count)
+  before = show
+  show.extend()
+  expect before.can_extend() == (show != before)
+  before.can_extend()
+}
+
+// Plays on to this count. Each piece is set down half a count after it comes to hand, and they make
+// five low stacks that lose nothing.
+fn keep_up_until(edit show: Show, count: F64) {
+  while show.time() < count {
+    _ = show.tick()
+    if show.in_hand() is not none and show.ticks == show.deliveries.hand_tick + 120 {
+      show.place(Hold { at: point(F64(show.pile.bodies.size % 5 - 2), 30.0) })
+    }
+  }
+}
+
+fn night_of_trunks() -> Show {
+  var show = Show.with_order(List.filled(13, Furniture.trunk), :opening_night)
+  place_on(edit show, 0.0, -2.0)
+  show
+}
+
+test "More time, case 1: the second piece gains two counts, and the third keeps its deadline" {
+  var show = opening_night()
+  expect press_on(edit show, 5.0) and show.ticks_left() == 4 * 240
+  expect show.deliveries.extensions_left == 2
+  expect turns_in_hand(edit show, 13) == [(:dining_table, 5.0, 9.0), (:piano, 10.0, 13.0)]
+}
+
+test "More time, case 2: two presses go to one piece" {
+  var show = opening_night()
+  expect press_on(edit show, 3.0) and press_on(edit show, 3.0)
+  expect show.ticks_left() == 8 * 240 and show.deliveries.extensions_left == 1
+  place_on(edit show, 9.5, 0.0)
+  expect turns_in_hand(edit show, 13) == [(:piano, 10.5, 13.0)]
+}
+
+test "More time, case 3: a piece is kept past thirty, and the critics keep their counts" {
+  var show = night_of_trunks()
+  keep_up_until(edit show, 23.0)
+  expect press_on(edit show, 28.5)
+  place_on(edit show, 30.8, 0.0)
+  _ = play_to(edit show, 31.0 - 1.0 / 240.0)
+  expect show.critics.marks.size == 2
+  _ = show.tick()
+  expect show.critics.marks.size == 3
+  expect turns_in_hand(edit show, 35) == [(:trunk, 31.8, 35.0)]
+}
+
+test "More time, case 4: a fourth press isn't granted" {
+  var show = night_of_trunks()
+  for count in [1.2, 23.2, 31.2] {
+    keep_up_until(edit show, count)
+    expect press_on(edit show, count)
+  }
+
+  keep_up_until(edit show, 37.0)
+  expect not press_on(edit show, 38.0) and show.deliveries.extensions_left == 0
+  expect turns_in_hand(edit show, 43) == [(:trunk, 38.0, 43.0)]
+}
+
+test "More time, case 5: the first piece and an empty hand can't have it" {
+  var show = Show.with_order(trunk_first, :opening_night)
+  expect not press_on(edit show, 0.0)
+  place_on(edit show, 0.0, 0.0)
+  place_on(edit show, 2.5, 0.0)
+  expect not press_on(edit show, 4.0)
+  _ = play_to(edit show, 7.0)
+  expect show.ticks_left() == 6 * 240 and show.deliveries.extensions_left == 3
+}
+
+test "More time, case 6: a piece comes back without its extra time, and can't pass fifty-nine" {
+  var show = night_of_trunks()
+  keep_up_until(edit show, 43.0)
+  expect press_on(edit show, 45.0)
+  expect turns_in_hand(edit show, 53) == [(:trunk, 45.0, 51.0)]
+  expect show.deliveries.waiting
+    == [Arrival { piece: Piece { number: 12, kind: :trunk }, deadline: 59 * 240 }]
+  expect not press_on(edit show, 53.0) and show.deliveries.extensions_left == 2
+  expect turns_in_hand(edit show, 60) == [(:trunk, 53.0, 59.0)]
+}
+
+test "More time, case 8: a rehearsal never grants it" {
+  var show = Show.with_order(trunk_first, :rehearsal)
+  place_on(edit show, 0.0, 0.0)
+  expect not press_on(edit show, 5.0)
+}
+
+test "a piece can have just the time that leaves the next a whole count, arrived or not" {
+  (arrival, most) = each(
+    (1, 2),
+    (7, 1),
+    (11, 0),
+    (13, 1),
+    (17, 0),
+    (19, 1),
+    (23, 2),
+    (29, 0),
+    (31, 2),
+    (37, 1),
+    (41, 0),
+  )
+  var show = night_of_trunks()
+  keep_up_until(edit show, F64(arrival))
+  count = F64(arrival) + each(0.0, 6.0 - 1.0 / 240.0)
+  for _ in 0..most { expect press_on(edit show, count) }
+  expect not press_on(edit show, count)
+  end = F64(arrival + 6 + 2 * most)
+  expect turns_in_hand(edit show, arrival + 8 + 2 * most)[1..] == [(:trunk, end + 1.0, end + 2.0)]
+}
+
+test "a turn of lost property's holds More time back until it has gone by with nothing" {
+  var show = night_of_trunks()
+  keep_up_until(edit show, 43.0)
+  expect press_on(edit show, 43.0)
+  for count in [47.0, 49.0] {
+    expect not press_on(edit show, count - 1.0 / 240.0) and press_on(edit show, count)
+  }
+
+  expect turns_in_hand(edit show, 60) == [(:trunk, 49.0, 55.0)]
+}
+
+test "a piece that falls just after More time was pressed still has a whole count when it's back" {
+  var fates = List.filled(13, Fate {})
+  fates[12].held = 99
+  fates[6] = Fate { falls: 93, held_again: 99 }
+  scenes = scenes_of(fates, presses: [90, 90, 90, 95])
+  expect scenes[100..106].map(it => it.in_hand) == [some(12), none, none, some(6), some(6), none]
+}
+
+test "the last piece to come back can be kept until fifty-nine, and no longer" {
+  var fates = List.filled(13, Fate {})
+  fates[6] = Fate { falls: 96, held_again: 99 }
+  scenes = scenes_of(fates, presses: [107, 107, 107])
+  expect scenes[116].in_hand == 6
+  expect scene_on(scenes, 59) == Scene { in_hand: none, waiting: [], lost: [6] }
 }

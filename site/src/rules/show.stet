@@ -157,6 +157,13 @@ pub fn Show.place(edit self, hold: Hold) {
   @pile.add(body)
 }
 
+pub fn Show.can_extend(self) -> Bool { @kind is :opening_night and @deliveries.can_extend(@ticks) }
+
+// A press of More time.
+pub fn Show.extend(edit self) {
+  if @can_extend() { @deliveries.extend(@ticks) }
+}
+
 pub spec fn is_strike(tick: Int) -> Bool {
   tick % ticks_per_count == 0
     and 0 < tick <= finale_tick
