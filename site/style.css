@@ -102,6 +102,7 @@ dialog.placard > * { margin: 0 }
 
 .toolbar button[aria-pressed="true"] { background: var(--brass) }
 .toolbar button:disabled { background: #a99b85; opacity: 1 }
+.remaining { width: 1.3em; border-radius: 50%; background: var(--ink); color: var(--cream); line-height: 1.3 }
 
 /* The pointer goes through these, so that a piece can be carried behind them. */
 .count, .tally, .reviews, .lost-property { position: absolute; top: 1.2em; pointer-events: none }

@@ -35,6 +35,18 @@ pub fn color_at(tab: BrowserTab, x: F64, y: F64) -> TestColor {
 
 pub fn text_of(tab: BrowserTab, selector: Str) -> Text { tab.texts(css(selector)).join(", ") }
 
+// Starts an opening night with the table, which leaves the piano in hand from 1 to 7.
+pub fn open_night_until(time: Duration) -> BrowserTab {
+  tab = take_stage(kind: "Opening night")
+  click_at(tab, 0.0, 3.0)
+  wait(time)
+  tab
+}
+
+pub fn is_holding(tab: BrowserTab, piece: Str) -> Bool {
+  text_of(tab, ".waiting .first").starts_with(piece)
+}
+
 // Stands the piano on the table, which makes a tower of 2.00 m, and waits for the flash.
 pub fn build_until_flash(tab: BrowserTab) {
   click_at(tab, 0.0, 3.0)

@@ -21,6 +21,7 @@ pub fn press(event: KeyEvent) {
   match event.key {
     "r" | "R" => if not event.repeat { play.turn() }
     "h" | "H" => if not event.repeat { play.toggle_hurry() }
+    "t" | "T" if play.is_opening_night => if not event.repeat { play.extend() }
     "p" | "P" | "Escape" => if not event.repeat { play.pause() }
     else => play.press_arrow(direction_of(event.key) else return)
   }

@@ -40,6 +40,7 @@ pub live count = @show.count()
 pub live is_under_way = @mode != :poster and @phase != :over
 pub live is_running = @is_under_way and @mode == :playing
 pub live has_piece = @mode == :playing and @show.in_hand() is not none
+pub live can_extend = @mode == :playing and @show.can_extend()
 pub live can_hurry = @phase == :building and @count <= last_hurried_count
 pub live is_hurried = @wants_hurry and @can_hurry
 live tick_rate = ticks_per_second * (if @is_hurried { hurried_tempo } else { 1 })
@@ -97,6 +98,10 @@ pub fn toggle_sound() {
 
 pub fn toggle_hurry() {
   if @can_hurry { @wants_hurry = not @wants_hurry }
+}
+
+pub fn extend() {
+  if @can_extend { @show.extend() }
 }
 
 pub fn aim(pixel: Point) { @hand.follow(pixel, @camera) }

@@ -1,4 +1,4 @@
-import test_tabs { wait }
+import test_tabs { css, wait }
 import ./helpers { click_at, take_stage }
 
 type QuietSpeaker {}
@@ -110,4 +110,16 @@ test "an arrival and a withdrawal make no sound" {
   expect earlier > 0 and tab.is_visible("Nothing is lost.")
   wait(600ms)
   expect Speaker.play.calls.size == earlier and not tab.is_visible("Nothing is lost.")
+}
+
+test "More time makes no sound, and doesn't have a wind-up given again" {
+  set_time_limit(120s)
+  tab = take_stage(kind: "Opening night")
+  click_at(tab, 0.0, 3.0)
+  wait(1600ms)
+  earlier = Speaker.play.calls.size
+  tab.press("t")
+  tab.click(css(".more-time"))
+  wait(300ms)
+  expect earlier > 0 and Speaker.play.calls.size == earlier and tab.is_visible("9.1 counts left")
 }

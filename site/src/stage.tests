@@ -1,5 +1,5 @@
 import test_tabs { BrowserTab, css, wait }
-import ./helpers { aim_at, click_at, color_at, open_hall, take_stage, text_of }
+import ./helpers { aim_at, click_at, color_at, is_holding, open_hall, open_night_until, take_stage, text_of }
 
 with test_tabs
 
@@ -182,18 +182,6 @@ test "a button that has the focus keeps Space and Enter for itself" {
   tab = take_stage()
   tab.press_in("Mute", each("space", "enter"))
   expect tab.is_visible("Unmute") and tab.is_visible("13 pieces to go")
-}
-
-// Starts an opening night with the table, which leaves the piano in hand from 1 to 7.
-fn open_night_until(time: Duration) -> BrowserTab {
-  tab = take_stage(kind: "Opening night")
-  click_at(tab, 0.0, 3.0)
-  wait(time)
-  tab
-}
-
-fn is_holding(tab: BrowserTab, piece: Str) -> Bool {
-  text_of(tab, ".waiting .first").starts_with(piece)
 }
 
 test "case 2: Hurry switches off as the next piece comes to hand" {
