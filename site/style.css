@@ -133,6 +133,7 @@ dialog.placard > * { margin: 0 }
 .waiting li { display: flex; align-items: center; gap: 0.7em; margin: 0; text-align: left }
 .waiting .first { font-weight: bold }
 .thumbnail { display: block; width: 3.3em; border-radius: 3px; background: #1f555d }
+.waiting:has(:nth-child(4)) .thumbnail { width: 2.4em }
 .first .thumbnail { box-shadow: 0 0 0 2px var(--red) }
 .waiting em { margin-left: auto; white-space: nowrap }
 .waiting em:only-child { margin-inline: auto; text-align: center; white-space: normal }
@@ -273,4 +274,9 @@ dialog.placard > * { margin: 0 }
   .newspaper.aside { top: calc(var(--band) + 23vw); left: 17vw; width: 30vw }
   .toolbar { right: 0; left: 0; justify-content: center }
   .toolbar button { font-size: 1em }
+}
+
+/* Five buttons fit across a phone only without their icons. */
+@media (max-aspect-ratio: 5 / 4) and (max-width: 680px) {
+  .opening_night .toolbar svg { display: none }
 }

@@ -47,3 +47,35 @@ test "an opening night fits a phone with twelve pieces in lost property, and cov
     expect box.y + box.height <= stage.y + 0.5 and box.x >= 0.0 and box.x + box.width <= 390.0
   }
 }
+
+test "the five buttons stay clear of the tower and of a tally that has three pieces in it" {
+  set_time_limit(4m)
+  tab = open_tab("/")
+  tab.set_frame_rate(4)
+  tab.click("Opening night")
+  tab.click("Mute")
+  tab.press("space")
+  wait(12s)
+  tab.press("t")
+  wait(1500ms)
+  expect tab.count(css(".waiting li")) == 4
+  for (width, height) in [
+    (390, 664), (390, 844), (320, 640), (541, 1100), (681, 1200), (844, 390),
+  ] {
+    tab.resize(width, height)
+    (stage, tally) = (tab.bounding_box(css(".stage")), tab.bounding_box(css(".tally")))
+    buttons = tab.bounding_boxes(css(".toolbar button"))
+    expect buttons.size == 5
+    for button in buttons {
+      expect button.x >= 0.0 and button.x + button.width <= F64(width)
+      expect button.y + button.height <= F64(height) and not button.overlaps(tally)
+
+      // A wide window has its buttons over the footlights, and an upright one has them below.
+      expect button.y >= stage.y + stage.height - (if width < height { 10.0 } else { 45.0 })
+    }
+
+    for item in tab.bounding_boxes(css(".waiting li")) {
+      expect item.x >= tally.x and item.x + item.width <= tally.x + tally.width
+    }
+  }
+}

@@ -35,7 +35,7 @@ view PiecesToGo() {
   </div>
 }
 
-// The pieces that have arrived, of which there are at most two, and then the next to arrive.
+// The pieces that have arrived, of which there are at most three, and then the next to arrive.
 view Arrivals() {
   live is_holding = play.show.in_hand() is not none
   live forecast = play.show.deliveries.forecast(play.count)
