@@ -68,7 +68,7 @@
 
 .playbill, .programme { position: absolute; top: 48%; width: 18.5em; translate: 0 -50% }
 .playbill { left: 1.2em }
-.programme { right: 1.2em }
+.programme { right: 1.2em; gap: 0.5em }
 .programme strong { color: var(--red) }
 .offers, .exits { display: grid; gap: 0.6em }
 .offer { display: grid; align-content: start }

@@ -36,6 +36,10 @@ pub view Playbill() {
       "Late and fallen ones go to lost property, which sends one back on 47, 49 and 53."
     </p>
     <p>
+      <strong>"More time (T) "</strong>
+      "adds two counts, three times a night, if the next piece can spare them."
+    </p>
+    <p>
       <strong>"The critics "</strong>
       "give a star for 3 m on twelve, 5 m on twenty and 7 m on thirty, if it's still there a count "
       "later, and a fourth for a score of 9 m."
@@ -73,15 +77,16 @@ pub view Interval() {
     <button class="primary" autofocus on.click={carry_on()}>"Carry on"</button>
     <button on.click={raise_curtain(play.show.kind)}>"Start over"</button>
     <button on.click={play.return_to_playbill()}>"Playbill"</button>
-    <Instructions/>
+    <Instructions has_more_time={play.is_opening_night}/>
   </dialog.Dialog>
 }
 
-view Instructions() {
+view Instructions(has_more_time: Bool = false) {
   <dl class="instructions">
     <dt>"Move"</dt> <dd>"Point, drag or arrows"</dd>
     <dt>"Turn"</dt> <dd>"Right-click or R"</dd>
     <dt>"Set down"</dt> <dd>"Click, let go or Space"</dd>
+    if has_more_time { <dt>"More time"</dt> <dd>"T"</dd> }
     <dt>"Hurry, pause"</dt> <dd>"H, P"</dd>
   </dl>
 }

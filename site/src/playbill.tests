@@ -52,3 +52,15 @@ test "case 7: the playbill shows all three records, and on a phone leaves room f
     expect placard.y + placard.height <= stage.y + 0.5 and placard.x + placard.width <= 390.0
   }
 }
+
+test "the playbill mentions More time, and only an opening night's Interval card does" {
+  tab = open_hall()
+  expect text_of(tab, ".programme p").contains("More time (T) adds two counts, three times")
+  tab.resize(844, 390)
+  programme = tab.bounding_box(css(".programme"))
+  expect programme.y >= 0.0 and not programme.overlaps(tab.bounding_box("Mute"))
+  kind = each("Opening night", "Rehearsal")
+  tab.click(kind)
+  tab.press("p")
+  expect text_of(tab, "dialog dt").contains("More time") == (kind == "Opening night")
+}
