@@ -1,5 +1,7 @@
 import test_tabs { BrowserTab, css, wait }
-import ./helpers { aim_at, click_at, color_at, is_holding, open_hall, open_night_until, take_stage, text_of }
+import ./helpers {
+  aim_at, click_at, color_at, is_holding, open_hall, open_night_until, take_stage, text_of,
+}
 
 with test_tabs
 

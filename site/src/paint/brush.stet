@@ -10,6 +10,7 @@ pub const brass = "#e6b450"
 pub const serif = "'Times New Roman', 'Liberation Serif', serif"
 
 const outline_width = 0.018
+const lettering = "bold 40px {serif}"
 
 pub data Brush { pen: CanvasRenderingContext2D }
 
@@ -97,14 +98,33 @@ pub fn Brush.rod(self, color: Str, width: F64, path: Str) {
 }
 
 // Centers the text on (x, y). Browsers mangle very small fonts, so this scales down a large one.
-pub fn Brush.write(self, color: Str, text: Str, x: F64, y: F64, size: F64) {
+pub fn Brush.write(
+  self,
+  color: Str,
+  text: Str,
+  x: F64,
+  y: F64,
+  size: F64,
+  is_outlined: Bool = false,
+) {
   @at(x, y, 0.0, () => {
     @pen.scale(size / 40.0, -size / 40.0)
-    @pen.font = "bold 40px {serif}"
+    @pen.font = lettering
     @pen.text_align = :center
+    if is_outlined {
+      @pen.stroke_style = ink
+      @pen.line_width = 8
+      @pen.stroke_text(text, 0, 13)
+    }
+
     @pen.fill_style = color
     @pen.fill_text(text, 0, 13)
   })
+}
+
+pub fn Brush.width_of(self, text: Str, size: F64) -> F64 {
+  @pen.font = lettering
+  @pen.measure_text(text).width * size / 40.0
 }
 
 fn Brush.fill_and_outline(self, color: Str) {

@@ -68,11 +68,13 @@ pub fn paint_yardstick(brush: Brush, view: Bounds, record: F64) {
 }
 
 // The height that the critics want next, in meters. The line leaves a gap for the yardstick's
-// figure.
-pub fn paint_target(brush: Brush, view: Bounds, height: F64, label: Str) {
+// figure, and the words are outlined since furniture may be behind them. Returns where they are.
+pub fn paint_target(brush: Brush, view: Bounds, height: F64, label: Str) -> Bounds {
   size = 0.16 + view.top * 0.016
   brush.line(target_color, size / 6.0, "M{view.left} {height} H1.85 M2.6 {height} H{view.right}")
-  brush.write(target_color, label, 2.5 - size * 4.0, height + size * 0.9, size)
+  (x, reach) = (2.5 - size * 4.0, brush.width_of(label, size) / 2.0)
+  brush.write(target_color, label, x, height + size * 0.9, size, is_outlined: true)
+  Bounds { left: x - reach, bottom: height, right: x + reach, top: height + size * 1.4 }
 }
 
 // The front of the stage, behind which fallen pieces disappear.

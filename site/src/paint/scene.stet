@@ -39,19 +39,24 @@ pub fn paint_show(
     brush.at(0.0, lift, 0.0, () => paint_body(brush, body))
   }
 
-  paint_hand(brush, camera.view(), show, hand)
-  if show.next_review() is some(review) {
+  held = paint_hand(brush, camera.view(), show, hand)
+  words = show.next_review().map(review => {
     paint_target(brush, camera.view(), F64(review.target) / 100.0, demand(review))
+  })
+
+  if held is some(body) and show.ticks_left() is some(ticks) {
+    paint_tag(brush, camera.view(), body, ticks, words)
   }
 
   paint_warnings(brush, pulses)
   paint_apron(brush, camera.view())
 }
 
-// The piece in hand hangs from a rope, above a ghost that shows where it would be set down.
-fn paint_hand(brush: Brush, view: Bounds, show: Show, hand: Hand) {
-  landing = show.landing(hand.hold()) else return
-  var held = show.held(hand.hold()) else return
+// The piece in hand hangs from a rope, above a ghost that shows where it would be set down. Returns
+// the piece as it hangs.
+fn paint_hand(brush: Brush, view: Bounds, show: Show, hand: Hand) -> Body? {
+  landing = try show.landing(hand.hold())
+  var held = try show.held(hand.hold())
   held.move_by(point(0.0, max(landing.position.y + 0.12 - held.position.y, 0.0)), turn: hand.twist)
   brush.faded(0.3, () => paint_body(brush, landing))
   brush.pen.set_line_dash([0.06, 0.06])
@@ -60,15 +65,22 @@ fn paint_hand(brush: Brush, view: Bounds, show: Show, hand: Hand) {
   brush.pen.set_line_dash(List<F64>())
   brush.rod("#d9c08e", 0.025, "M{held.position.x} {view.top + 1.0} V{held.position.y}")
   paint_body(brush, held)
-  if show.ticks_left() is some(ticks) { paint_tag(brush, view, held, ticks) }
+  held
 }
 
-// A tag on the rope counts down to the withdrawal, and turns red for the last count.
-fn paint_tag(brush: Brush, view: Bounds, held: Body, ticks_left: Int) {
-  size = 0.16 + view.top * 0.016
-  brush.at(held.position.x, min(held.bounds.top + size * 1.2, view.top - size), 0.0, () => {
+// A tag on the rope counts down to the withdrawal, and turns red for the last count. Where it would
+// meet the critics' words, it hangs just below them.
+fn paint_tag(brush: Brush, view: Bounds, held: Body, ticks_left: Int, words: Bounds?) {
+  (text, size) = (counts(ticks_left), 0.16 + view.top * 0.016)
+  (reach, rise) = (brush.width_of(text, size) / 2.0 + size * 0.275, size * 0.6)
+  x = held.position.x
+  var y = min(held.bounds.top + size * 1.2, view.top - size)
+  tag = Bounds { left: x - reach, bottom: y - rise, right: x + reach, top: y + rise }
+  gap = size * 0.2
+  if words is some(box) and tag.is_within(gap, box) { y = box.bottom - gap - rise }
+  brush.at(x, y, 0.0, () => {
     color = if ticks_left > ticks_per_count { cream } else { "#f2705a" }
-    brush.slab(color, size * 0.9, -size * 0.6, size * 0.6, radius: size * 0.2)
-    brush.write(ink, counts(ticks_left), 0.0, 0.0, size)
+    brush.slab(color, reach, -rise, rise, radius: size * 0.2)
+    brush.write(ink, text, 0.0, 0.0, size)
   })
 }
