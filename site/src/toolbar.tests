@@ -41,13 +41,16 @@ test "More time, case 4: there's no fourth, until Start over or an encore" {
   tab = open_night_until(1s)
   tab.set_frame_rate(4)
 
-  // The pieces that arrive on 1, 23 and 31 are in hand by 1, 26 and 38.
-  for time in [0s, 25500ms, 15s] {
+  // The pieces that arrive on 1, 23 and 31 are in hand from 1, 26 and 36.
+  for time in [0s, 25500ms, 10s] {
     wait(time)
     tab.press("t")
   }
 
-  expect shows(tab, 0) and tab.is_disabled(more_time())
+  // The one that arrived on 37 could otherwise have had more time.
+  wait(4s)
+  tab.press("t")
+  expect shows(tab, 0) and tab.is_disabled(more_time()) and tab.is_visible("2.5 counts left")
   if each(true, false) {
     tab.press("p")
     tab.click("Start over")
