@@ -44,14 +44,27 @@ pub type Deliveries {
         + @lost_property.count_of(piece)
       == @pieces.count_of(piece)
   }
+  claim 0 <= @extensions_left <= 3
+
+spec fn is_turn(count: Int) -> Bool {
+  count is 1 | 7 | 11 | 13 | 17 | 19 | 23 | 29 | 31 | 37 | 41 | 43 | 47 | 49 | 53
+}
 
 // What holds once an opening night's count has started. Pieces arrive only on odd counts, so their
-// deadlines are two counts apart: one for the empty hand, and one for the next piece.
+// deadlines are two counts apart: one for the empty hand, and one for the next piece. That goes for
+// pieces that may yet arrive, too. Only the first piece in line can have had more than six counts.
 pub spec fn Deliveries.is_on_schedule(self, tick: Int) -> Bool {
+  most_extra = 2 * (3 - @extensions_left)
   @hand_tick <= tick + ticks_per_count and every index, arrival in @waiting {
     arrival.deadline is some(deadline)
       and deadline % (2 * ticks_per_count) == ticks_per_count
-      and tick < deadline <= min(tick + 6 * ticks_per_count, 59 * ticks_per_count)
+      and tick < deadline <= 59 * ticks_per_count
+      and deadline <= tick + (6 + (if index == 0 { most_extra } else { 0 })) * ticks_per_count
+      and (every count in 0..60 {
+        if is_turn(count) and count * ticks_per_count > tick {
+          deadline < (count + 6) * ticks_per_count
+        }
+      })
       and deadline >= @hand_tick + ticks_per_count
       and every earlier in 0..index { (@waiting[earlier].deadline else deadline) < deadline }
   }
@@ -67,7 +80,7 @@ pub fn Deliveries.all_at_once(order: [Furniture]) -> Deliveries {
 
 // Only the first piece is there from the start. It has no deadline, since it starts the count.
 pub fn Deliveries.one_by_one(order: [Furniture]) -> Deliveries {
-  claim result.pieces.map(piece => piece.kind) == order
+  claim result.pieces.map(piece => piece.kind) == order and result.extensions_left == 3
 
   pieces = numbered(order)
   first = pieces.first() else return Deliveries { pieces }
@@ -88,13 +101,33 @@ pub fn Deliveries.set_down(edit self, tick: Int, body: Int) {
   claim @waiting == old @waiting[1..] and @hand_tick == tick + ticks_per_count
   claim @on_stage == old @on_stage + [Placement { piece: old @waiting[0].piece, body }]
   claim @pieces == old @pieces and @to_come == old @to_come and @lost_property == old @lost_property
+  claim @extensions_left == old @extensions_left
   claim if old @is_on_schedule(tick) or old @waiting.size == 1 { @is_on_schedule(tick) }
 
   @on_stage.push(Placement { piece: @waiting.remove(0).piece, body })
   @hand_tick = tick + ticks_per_count
 }
 
+// Whether a piece can be kept until this deadline, and still leave a whole count in hand to each
+// that's behind it or may yet arrive.
+pub spec fn Deliveries.has_room_for(self, deadline: Int, tick: Int) -> Bool {
+  deadline <= 59 * 240
+    and (every index in 1..@waiting.size {
+      @waiting[index].deadline is some(next) and deadline + 2 * 240 <= next
+    })
+    and every count in 0..60 {
+      if is_turn(count) and count * 240 > tick { deadline + 2 * 240 <= (count + 6) * 240 }
+    }
+}
+
 pub fn Deliveries.can_extend(self, tick: Int) -> Bool {
+  claim if tick >= 0 and @is_on_schedule(tick) {
+    result
+      == (@extensions_left > 0
+        and @in_hand(tick)?.deadline is some(end)
+        and @has_room_for(end + 2 * 240, tick))
+  }
+
   deadline = @in_hand(tick)?.deadline else return false
   @extensions_left > 0 and deadline + extension_ticks <= @latest_deadline(tick)
 }
@@ -115,6 +148,25 @@ fn Deliveries.latest_deadline(self, tick: Int) -> Int {
 
 // Gives the piece in hand more time, if it can have it.
 pub fn Deliveries.extend(edit self, tick: Int) {
+  claim if not old @can_extend(tick) { identical(self, old self) }
+
+  // The two counts go to that arrival alone, and one extension is spent.
+  claim if old @can_extend(tick) {
+    old @in_hand(tick) is some(held)
+      and held.deadline is some(end)
+      and @in_hand(tick) == Arrival { piece: held.piece, deadline: end + 2 * 240 }
+      and @waiting[1..] == old @waiting[1..]
+      and @extensions_left == old @extensions_left - 1
+  }
+
+  claim identical(self, Deliveries {
+    ..old self,
+    waiting: @waiting,
+    extensions_left: @extensions_left,
+  })
+
+  claim if tick >= 0 and old @is_on_schedule(tick) { @is_on_schedule(tick) }
+
   if @can_extend(tick) and edit @waiting[0].deadline is some(deadline) {
     deadline += extension_ticks
     @extensions_left -= 1
@@ -126,7 +178,7 @@ pub type Change = handover | withdrawal
 
 // Does whatever is due on this tick of an opening night. `in_pit` has an entry for each body.
 pub fn Deliveries.advance(edit self, tick: Int, in_pit: [Bool]) -> Change? {
-  claim @pieces == old @pieces
+  claim @pieces == old @pieces and @extensions_left == old @extensions_left
   claim if old @is_on_schedule(tick - 1) { @is_on_schedule(tick) }
 
   // A piece is withdrawn just on its deadline, and until then nothing takes its place.
@@ -151,7 +203,7 @@ pub fn Deliveries.advance(edit self, tick: Int, in_pit: [Bool]) -> Change? {
 fn Deliveries.collect_lost(edit self, is_overdue: Bool, in_pit: [Bool]) {
   proved require not (is_overdue and @waiting.is_empty())
   claim @pieces == old @pieces and @to_come == old @to_come and @hand_tick == old @hand_tick
-  claim @waiting == old @waiting[Int(is_overdue)..]
+  claim @waiting == old @waiting[Int(is_overdue)..] and @extensions_left == old @extensions_left
   claim @on_stage == old @on_stage.filter(it => not in_pit[it.body])
 
   // They join the end, in the order of the original delivery.
@@ -186,6 +238,7 @@ fn Deliveries.deliver(edit self, count: Int) {
   }
 
   claim @pieces == old @pieces and @on_stage == old @on_stage
+  claim @extensions_left == old @extensions_left
   claim if due is some(piece) {
     @waiting == old @waiting + [Arrival { piece, deadline: (count + 6) * 240 }]
       and @hand_tick

@@ -80,6 +80,7 @@ pub fn Show.new(seed: Int, kind: ShowKind = :rehearsal) -> Show {
 pub fn Show.with_order(order: [Furniture], kind: ShowKind, seed: Int = 0) -> Show {
   claim result.kind == kind and result.deliveries.pieces.map(piece => piece.kind) == order
   claim result.critics.is_up_to(result.count())
+  claim if kind is :opening_night { result.deliveries.extensions_left == 3 }
 
   deliveries = match kind {
     :opening_night => Deliveries.one_by_one(order)
@@ -151,16 +152,38 @@ pub fn Show.place(edit self, hold: Hold) {
   claim @kind == old @kind
     and @critics == old @critics
     and @deliveries.pieces == old @deliveries.pieces
+  claim @deliveries.extensions_left == old @deliveries.extensions_left
 
   body = @landing(hold) else return
   @deliveries.set_down(@ticks, @pile.bodies.size)
   @pile.add(body)
 }
 
-pub fn Show.can_extend(self) -> Bool { @kind is :opening_night and @deliveries.can_extend(@ticks) }
+pub fn Show.can_extend(self) -> Bool {
+  // Once an opening night's count has started, it's refused for no reason but these.
+  claim if @kind is :opening_night and not @pile.bodies.is_empty() {
+    result
+      == (@deliveries.extensions_left > 0
+        and @ticks_left() is some(left)
+        and @deliveries.has_room_for(@ticks + left + 2 * 240, @ticks))
+  }
+
+  @kind is :opening_night and @deliveries.can_extend(@ticks)
+}
 
 // A press of More time.
 pub fn Show.extend(edit self) {
+  // It never touches the furniture, the count, the beats or the critics.
+  claim identical(self, Show { ..old self, deliveries: @deliveries })
+  claim if not old @can_extend() { identical(self, old self) }
+  claim if old @can_extend() {
+    @kind is :opening_night
+      and @in_hand() == old @in_hand()
+      and old @ticks_left() is some(left)
+      and @ticks_left() == left + 2 * 240
+      and @deliveries.extensions_left == old @deliveries.extensions_left - 1
+  }
+
   if @can_extend() { @deliveries.extend(@ticks) }
 }
 
@@ -254,6 +277,9 @@ pub fn Show.tick(edit self) -> List<Cue> {
   }
 
   claim if result.has(:hand(:withdrawal)) { old @in_hand() is not none and old @ticks_left() == 1 }
+
+  // No extension is spent or given back.
+  claim @deliveries.extensions_left == old @deliveries.extensions_left
 
   // No star is taken back, and a rehearsal has no arrivals, withdrawals or critics.
   claim @kind == old @kind
