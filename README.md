@@ -44,7 +44,7 @@ Deliveries:
 - A pause stops a piece's time. After Carry on you can set it down at once, except that for 350 ms a click or tap on the spot that you just pressed is taken for a double click.
 
 More time:
-- It adds two counts to the deadline of the piece in hand, at once, and a drag carries on. You have three each night, and may spend several on one piece. The button shows how many remain.
+- It adds two counts to the deadline of the piece in hand, at once, and a drag carries on. You have three each night, and may spend several on one piece. The button shows how many remain, and a second finger can press it during a drag.
 - The time belongs to that arrival alone. No other deadline moves, and a piece that comes back from lost property has six counts again.
 - It makes no sound and leaves Hurry as it is. Arrivals, critics, stars and records are as usual.
 - A press that can't be granted changes nothing and isn't spent, and the button is greyed out meanwhile. That's so with none left, with an empty hand, for the first piece, during a pause, and where the deadline would pass fifty-nine.
@@ -95,12 +95,17 @@ It's also proved that no drum strikes on fifty-nine, that all five strike on six
 - Only tested: that a delivery has thirteen pieces, and that those listed on the stage are the very ones that stand there and haven't reached the pit. The whole timetable, with its returns, is compared with a plain model.
 
 **Every piece that arrives stays in your hand for a whole count, unless you set it down sooner.**
-- Proved: a piece has at least a count left when it comes to hand, and stays until its deadline, which is never after fifty-nine. No piece is withdrawn that wasn't in hand. A hurried frame plays none of the time of a piece that comes to hand in it.
+- Proved: a piece has at least a count left when it comes to hand, and stays until its deadline, which is never after fifty-nine. That holds however More time is used. No piece is withdrawn that wasn't in hand. A hurried frame plays none of the time of a piece that comes to hand in it.
 - Only tested: that the page then switches Hurry off, calls off a withdrawn piece's drag, and takes a press straight after Carry on.
 
 **Arrivals, withdrawals and critics never move the furniture or change a beat.**
 - Proved: all that's said above of the count and the furniture holds in both kinds of show.
 - Only tested: that four careless opening nights, replayed as rehearsals, have the same beats and end with the same pile, and that arrivals and withdrawals are silent.
+
+**More time never moves the furniture or changes a beat, and no night grants it more than three times.**
+- Proved: a granted press adds two counts to the piece in hand, spends one of the night's three, and changes nothing else in the show. Any other press changes nothing at all, and neither time passing nor setting a piece down spends one or gives one back. Every arrival starts with six counts, even from lost property, and a rehearsal grants none.
+- Proved: once the count has started, it's granted just when one is left, there's a piece in hand, the new deadline is no later than fifty-nine, and each piece that's waiting or may yet arrive would still have a whole count.
+- Only tested: the button and the key, refusing the first piece and a press during a pause, the silence, Hurry, and that a drag carries on. The plain model of the timetable is tried with and without presses, and so are the nights that are replayed as rehearsals.
 
 **The critics' marks are fair, and no star is taken back.**
 - Proved: each mark is the lower of the heights standing on its count and the next, before the jolt, and the last is the score. A mark has a star just when it reaches its target. A mark never changes, and the stars never get fewer. A rehearsal gets no marks.
