@@ -311,11 +311,13 @@ pub fn Show.tick(edit self) -> List<Cue> {
   @ticks += 1
   var cues = List<Cue>()
   if phase is not :frozen { cues = step_aloud(edit @pile) }
+  prove not cues.has(:hand(:handover))
   if @kind is :opening_night {
     in_pit = @pile.bodies.map(body => body.is_lost())
     if @deliveries.advance(@ticks, in_pit) is some(change) { cues.push(:hand(change)) }
   }
 
+  prove cues.has(:hand(:handover)) == @is_handing_over()
   if phase is :building { cues.append(@keep_time()) }
   if @ticks == flash_tick { cues.push(:flash) }
   if phase is :falling and (@pile.is_still() or @ticks >= last_tick) {
