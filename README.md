@@ -71,52 +71,62 @@ The critics:
 
 ## The rules that it keeps
 
-The proofs are about the code in rules/, and say nothing of a call that panics or never ends. None says what's drawn, what comes out of the speaker, where a piece is set down, or how furniture moves once it's disturbed. No rule below relies on a check at run time.
+The proofs are about the code in rules/, and say nothing of a call that panics or never ends. No rule below relies on a check at run time. A *tick* is the game's smallest step, and a count has 240. A *wind-up* is the warning that a drum is about to strike.
+
+These jobs are only tested, though several rules depend on them:
+- All that the page does with the rules: the controls, the picture, the sound, the newspaper and the saved records.
+- Where a piece is set down, and how furniture moves once it's disturbed.
+- Finding what touches what, how much weight is on each drum, and how high the tower stands. Pieces touch if they're within 2 mm, or will be by the end of the tick. A piece is on a drum if it's within 2 cm.
 
 **Every jolt comes from a beat that you can see and hear approaching.**
-- Proved of the count: each strike is announced half a count ahead, and again as it lands. No count is announced at any other time, none is skipped, and a show can't end by itself before its last beat.
-- Proved of the furniture: a tick does at most one step of the physics, and then one jolt if a beat lands. That jolt is by the very beat that's handed to the page, with the loads as they're weighed at that moment. A wind-up has the loads that the gauges show, so a piece that's set down after it still muffles the strike. Setting a piece down moves no other, and gives it no speed.
-- Proved of the frames, for any length and tempo: a strike lands at least 125 ms after the frame that gave out its wind-up, by the frames' own clock. After an interruption, or a sudden stall of half a second, the wind-up is given again and the strike waits for it. The band waits for nothing else, though a frame plays at most 250 ms, and a hurried frame ends as one of an opening night's pieces comes to hand. The compiler checks that the page has no other way to move the count on.
-- Only tested: that the page draws and sounds those warnings for every drum; that it counts a pause, unmuting, the sound's return and a change of tempo as interruptions; and that a step of the physics doesn't shove furniture which is already moving. In the air a piece feels only gravity and drag. In sixteen careless shows, between strikes and new pieces, no tick adds 3 joules, and the furniture never has a joule more than its most in the half second before. None of 320 jams gains any energy.
+- Proved: every strike has a wind-up half a count ahead, and lands on its own count. None is skipped, and a show can't end by itself before the last.
+- Proved: however slow or hurried the frames are, a strike lands at least 125 ms after its wind-up, by the frames' own clock. After an interruption, or a sudden stall of half a second, the wind-up is given again and the strike waits for it. The compiler checks that the page can't move the count on in any other way.
+- Proved: otherwise the band keeps time, except that a frame plays at most 250 ms, and a hurried frame stops as one of an opening night's pieces comes to hand.
+- Proved: furniture is moved only by the physics, one step a tick, and by one jolt as a beat lands. That jolt comes from the same beat that the page is given to draw and sound. It uses the weights of that moment, so a piece that's set down after the wind-up still muffles it. Setting a piece down moves no other, and gives it no speed.
+- Only tested: that every drum's wind-up is drawn and sounded, and that a pause, unmuting, the sound's return and a change of tempo each count as an interruption.
+- Only tested: that the physics hides no shove of its own for furniture that's already moving. In the air a piece feels only gravity and drag. In sixteen careless shows, between strikes and new pieces, no tick adds 3 joules, and the energy never gets a joule above its peak of the half second before. None of 320 jams gains any energy.
 
 **An undisturbed stack stays perfectly still.**
-- Proved: a tick leaves a resting stack exactly as it was, whatever the other stacks and drums are doing, unless another piece touches it or it's on a drum that strikes. No touch is ever found between things whose bounding boxes are more than 3 cm apart.
-- Only tested: finding what touches within that distance, and that stacks do come to rest, both low heaps and tall towers. Pieces touch if they're within 2 mm, or will be by the end of the tick. A piece is on a drum if it's within 2 cm.
+- Proved: once the game counts a stack as being at rest, it stays exactly as it is until another piece touches it or a drum under it strikes. Two things never count as touching if the boxes around them are more than 3 cm apart.
+- Only tested: that stacks do come to rest, both low heaps and tall towers. A stack counts as being at rest when it has hardly moved for a quarter of a second. A piece that hangs by a hook can swing for over 15 seconds first.
 
 **More weight on a drum always softens its kick.**
-- Proved: for every drum and every count that it strikes on, each extra kilogram of that drum's load makes its head strictly slower, but never still, whatever is on the others. That covers loads up to 1,000 kg, and all the furniture weighs 510.
-- Only tested: how a tower's weight is shared among the drums, that the drum's note gets quieter, shorter and duller, and the jump itself. On forty careless heaps, at rest and rocking, a trunk on top never lightens a drum, the slowest struck foot leaves within 5 cm/s of its muffled drumhead, and weight on a drum that strikes alone softens the jolt to every piece, in proportion to the kick. A rare wedged heap misses that 5 cm/s: the worst of 200 others was 10.
+- Proved: each extra kilogram on a drum makes its head strike more slowly, but never stops it. That holds for every drum and every strike, whatever is on the other drums, up to 1,000 kg. All the furniture weighs 510.
+- Only tested: that a slower head throws the furniture less. On forty careless heaps, at rest and rocking, a trunk on top never lightens a drum, and weight on a drum that strikes alone softens the jolt to every piece, in proportion to the kick. Of the feet that are struck, the slowest leaves within 5 cm/s of its drumhead's speed. A rare wedged heap misses that: the worst of 200 others was out by 10 cm/s.
 - Not promised: that every tower moves less. Weight can shift a tower's pivot, and when drums strike together, muffling just one of them can tip or twist the tower more.
 
-It's also proved that no drum strikes on fifty-nine, that all five strike on sixty and on no other count, that nothing can be set down after that, that nothing moves during the freeze, and that the final height is measured as the curtain falls. Measuring it, the leap, the record, the newspaper and the controls are only tested. The leap's test asks for 10 cm of air in the flash under each piece that was at rest, less whatever height it lost by being hooked, clamped, knocked or spun.
+**On sixty all five strike, and you score what's standing afterward.**
+- Proved: no drum strikes on fifty-nine, and all five strike on sixty and on no other count. Nothing can be set down after that, nothing moves during the freeze, and the score is measured as the curtain falls.
+- Only tested: the leap. Each piece that was at rest has to have 10 cm of air under it in the flash, less whatever height it lost by being hooked, clamped, knocked or spun.
 
 **On an opening night, each piece is in exactly one place.**
 - Proved: every piece of the delivery is listed just once, as still to come, waiting or in hand, on the stage, or in lost property, and nothing else is listed. Pieces join the end of lost property, with ties in the order of the delivery.
-- Only tested: that a delivery has thirteen pieces, and that those listed on the stage are the very ones that stand there and haven't reached the pit. The whole timetable, with its returns, is compared with a plain model.
+- Only tested: that a delivery has thirteen pieces, and that those listed as on the stage are the ones that really are.
+- Only tested: the timetable as a whole, which says when each piece arrives, reaches your hand, is lost and comes back. It's compared with a plain model, with and without More time.
 
 **Every piece that arrives stays in your hand for a whole count, unless you set it down sooner.**
-- Proved: a piece has at least a count left when it comes to hand, and stays until its deadline, which is never after fifty-nine. That holds however More time is used. No piece is withdrawn that wasn't in hand. A hurried frame plays none of the time of a piece that comes to hand in it.
-- Only tested: that the page then switches Hurry off, calls off a withdrawn piece's drag, and takes a press straight after Carry on.
+- Proved: a piece has at least a count left when it comes to hand, however More time is used. It stays until its deadline, which is never after fifty-nine, and only a piece in hand is ever withdrawn. If it comes during a hurried frame, that frame uses none of its time.
+- Only tested: that each arrival does reach your hand, in its turn. So is the page's part: switching Hurry off, calling off a withdrawn piece's drag, and taking a press straight after Carry on.
 
 **Arrivals, withdrawals and critics never move the furniture or change a beat.**
-- Proved: all that's said above of the count and the furniture holds in both kinds of show.
-- Only tested: that four careless opening nights, replayed as rehearsals, have the same beats and end with the same pile, and that arrivals and withdrawals are silent.
+- Proved: the beats and the furniture obey the same proved rules in both kinds of show, and those leave nothing else a way to move them.
+- Only tested: that arrivals and withdrawals are silent. Four careless opening nights are also replayed as rehearsals, with and without More time, and have the same beats and end with the same pile.
 
 **More time never moves the furniture or changes a beat, and no night grants it more than three times.**
-- Proved: a granted press adds two counts to the piece in hand, spends one of the night's three, and changes nothing else in the show. Any other press changes nothing at all, and neither time passing nor setting a piece down spends one or gives one back. Every arrival starts with six counts, even from lost property, and a rehearsal grants none.
-- Proved: once the count has started, it's granted just when one is left, there's a piece in hand, the new deadline is no later than fifty-nine, and each piece that's waiting or may yet arrive would still have a whole count.
-- Only tested: the button and the key, refusing the first piece and a press during a pause, the silence, Hurry, and that a drag carries on. The plain model of the timetable is tried with and without presses, and so are the nights that are replayed as rehearsals.
+- Proved: a granted press adds two counts to the piece in hand, spends one of the night's three, and changes nothing else. A refused press changes nothing at all. Nothing else spends one or gives one back, and a rehearsal grants none.
+- Proved: a piece's deadline starts six counts after it arrives, even if it's back from lost property.
+- Proved: once the count has started, a press is granted just when you have one left, there's a piece in hand, the new deadline is no later than fifty-nine, and every later piece would still have a whole count. Each turn of lost property's that's still to come counts as a later piece, even while nothing is lost.
+- Only tested: that it's refused for the first piece and during a pause, that it's silent, that Hurry is left as it is, and that a drag carries on.
 
-**The critics' marks are fair, and no star is taken back.**
-- Proved: each mark is the lower of the heights standing on its count and the next, before the jolt, and the last is the score. A mark has a star just when it reaches its target. A mark never changes, and the stars never get fewer. A rehearsal gets no marks.
-- Only tested: measuring the height, what the page and the paper show, and saving the records.
+**The critics mark what's standing, and no star is taken back.**
+- Proved: each mark is the lower of two readings, one on its count and one on the next, each taken before any jolt. The last mark is the score. A mark has a star just when it reaches its target. A mark never changes, and the stars never get fewer. A rehearsal gets no marks.
 
 **Where there's sound, you hear each beat coming, and hear that weight has muffled it.**
-- Only tested: the page tests check which notes are played. test/sound.mjs records what Chromium's Web Audio makes of them, for the two-drum alone. On a fresh page its wind-up is heard, and then a louder strike, and under the piano that strike is quieter, shorter and duller. Nobody has listened to it.
+- Only tested: which notes are played, and that weight makes a drum's note quieter, shorter and duller. test/sound.mjs records what Chromium's Web Audio makes of them, for the two-drum alone. On a fresh page its wind-up is heard, and then a louder strike, which the piano muffles in all three ways. Nobody has listened to it.
 
 **You never hear a note that fell due while the sound was stopped, and no browser keeps you from finishing by withholding it.**
-- Proved of the decision to pause: it's taken just when sound that was running is lost, in an unmuted show, and the band has played 250 ms with unbroken sound since the last such pause, if there was one. So silence, and sound that's starting, never call for it.
-- Only tested: what the page tells that decision about the browser, the show and the time, the pause itself, asking for the sound again, dropping notes, and playing to the score without sound. test/lost-sound.mjs and test/withheld-sound.mjs have the chosen cases, and test/fickle-sound.mjs draws eight shows. The rendering is Chromium's own, but in all but one case the test decides when the sound stops and starts. It hasn't been tried on a phone.
+- Proved: only the decision to pause. It's taken just when sound that was running is lost during an unmuted show. It isn't taken again until the band has played 250 ms with unbroken sound. So silence, and sound that's starting, never call for a pause.
+- Only tested: noticing that the sound has stopped, the pause itself, asking for the sound again, dropping notes, and playing to the score without sound. test/lost-sound.mjs and test/withheld-sound.mjs have the chosen cases, and test/fickle-sound.mjs plays eight random shows. Chromium renders the sound, but in all but one case the test decides when it stops and starts. It hasn't been tried on a phone.
 
 ## The code
 
