@@ -144,3 +144,85 @@ test "each tap spends one, and a finger that slides off the button spends none" 
   tab.tap(more_time())
   expect shows(tab, 1) and tab.is_visible("9.5 counts left")
 }
+
+// On a phone, taps the table down in the middle, which leaves the piano in hand at 1.5.
+fn night_on_a_phone() -> BrowserTab {
+  tab = take_stage(kind: "Opening night")
+  tab.resize(390, 800)
+  wait(100ms)
+  tab.finger_down(css(".stage"), 195.0, 200.0)
+  tab.finger_up()
+  wait(1500ms)
+  tab
+}
+
+fn begin_drag(tab: BrowserTab) {
+  tab.finger_down(css(".stage"), 150.0, 200.0)
+  tab.finger_move(css(".stage"), 195.0, 200.0)
+}
+
+fn height_on_letting_go(tab: BrowserTab) -> Text {
+  tab.finger_up()
+  wait(300ms)
+  text_of(tab, ".height")
+}
+
+fn tap_with_second_finger(tab: BrowserTab, button: Str) {
+  tab.finger_down(button, 20.0, 10.0, finger: 2)
+  tab.finger_up(finger: 2)
+}
+
+test "a second finger turns the piece that the first is dragging" {
+  set_time_limit(120s)
+  tab = night_on_a_phone()
+  begin_drag(tab)
+  tap_with_second_finger(tab, "Turn")
+  expect height_on_letting_go(tab) == "2.29 m"
+}
+
+test "a second finger that slides off Turn turns nothing" {
+  set_time_limit(120s)
+  tab = night_on_a_phone()
+  begin_drag(tab)
+  tab.finger_down("Turn", 20.0, 10.0, finger: 2)
+  tab.finger_move("Turn", 20.0, -80.0, finger: 2)
+  tab.finger_up(finger: 2)
+  expect height_on_letting_go(tab) == "2.00 m"
+}
+
+test "one finger's tap on Turn turns the piece just once" {
+  set_time_limit(120s)
+  tab = night_on_a_phone()
+  tab.tap("Turn")
+  begin_drag(tab)
+  expect height_on_letting_go(tab) == "2.29 m"
+}
+
+test "a drag carries on while a second finger presses Hurry, Mute and More time" {
+  set_time_limit(120s)
+  tab = night_on_a_phone()
+  begin_drag(tab)
+  tap_with_second_finger(tab, "Hurry")
+  expect tab.attribute("Hurry", "aria-pressed") == "true"
+  tap_with_second_finger(tab, "Mute")
+  expect tab.is_visible("Unmute")
+  tap_with_second_finger(tab, more_time())
+  expect shows(tab, 2) and height_on_letting_go(tab) == "2.00 m"
+}
+
+test "a second finger's Pause ends the drag, and lifting the first presses nothing on the card" {
+  set_time_limit(120s)
+  tab = night_on_a_phone()
+  begin_drag(tab)
+  wait(1s)
+  tap_with_second_finger(tab, "Pause")
+  expect tab.is_visible("Carry on")
+  tab.finger_move("Playbill", 20.0, 10.0)
+  tab.finger_up()
+  wait(1s)
+  expect tab.is_visible("The band is holding at 2.")
+  tab.tap("Carry on")
+  expect is_holding(tab, "piano") and tab.is_visible("4.5 counts left")
+  wait(300ms)
+  expect text_of(tab, ".height") == "0.85 m"
+}
