@@ -226,3 +226,63 @@ test "a second finger's Pause ends the drag, and lifting the first presses nothi
   wait(300ms)
   expect text_of(tab, ".height") == "0.85 m"
 }
+
+type Press = click | tap | second_finger | first_of_two | slide_off
+
+// Presses the button at this place in the row. Any drag is then interrupted, with the piece in
+// hand.
+fn press_button(tab: BrowserTab, place: Int, press: Press) {
+  box = tab.bounding_boxes(css(".toolbar button"))[place]
+  (hall, x, y) = (css(".hall"), box.x + 20.0, box.y + 10.0)
+  if press is :click {
+    tab.point_at(hall, x, y)
+    tab.pointer_down()
+    tab.pointer_up()
+  } else {
+    if press is :second_finger | :slide_off { begin_drag(tab) }
+    tab.finger_down(hall, x, y, finger: 2)
+    if press is :first_of_two { begin_drag(tab) }
+    if press is :slide_off { tab.finger_move(hall, x, y - 90.0, finger: 2) }
+    tab.finger_up(finger: 2)
+    if press is not :tap { tab.cancel_touch() }
+  }
+
+  wait(300ms)
+}
+
+fn row(tab: BrowserTab) -> Text { tab.screen().lines().last() else "" }
+
+test "every button of the row acts once, however it's pressed, unless the finger slides off" {
+  set_time_limit(4m)
+  (tab, press) = (night_on_a_phone(), each(Press.all))
+  acts = press is not :slide_off
+  expect row(tab) == "[Turn] [More time 3 left] [Hurry] [Pause] [Mute]"
+
+  // Pause goes last, since its card shuts off the rest.
+  for place in [0, 1, 2, 4, 3] { press_button(tab, place, press) }
+  expect tab.is_visible("Carry on") == acts
+  if acts { tab.click("Carry on") }
+  expect row(tab)
+    == if acts {
+      "[Turn] [More time 2 left] [Hurry, on] [Pause] [Unmute]"
+    } else {
+      "[Turn] [More time 3 left] [Hurry] [Pause] [Mute]"
+    }
+
+  tab.press("space")
+  wait(200ms)
+  expect text_of(tab, ".height") == if acts { "2.29 m" } else { "2.00 m" }
+}
+
+test "a greyed-out button does nothing, however it's pressed" {
+  set_time_limit(4m)
+  (tab, press) = (take_stage(kind: "Opening night"), each(Press.all))
+  tab.resize(390, 800)
+  for place in [1, 2] { press_button(tab, place, press) }
+  tab.press("space")
+  press_button(tab, 0, press)
+  wait(1200ms)
+  expect row(tab) == "[Turn] [More time 3 left] [Hurry] [Pause] [Mute]"
+  begin_drag(tab)
+  expect height_on_letting_go(tab) == "2.00 m"
+}
