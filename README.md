@@ -21,6 +21,7 @@ It's written in Stet, whose pages are experimental. It has been tried only in Ch
 
 - The playbill offers an **Opening night**, which has deadlines and critics, and a **Rehearsal**, which has neither. Encore and Start over repeat the same kind, and the result and the Interval card lead back to the playbill.
 - Every show has the same pieces, partly shuffled, and the first piece starts the count. In a Rehearsal, each of the others comes to hand a count after the last was set down, and a fallen piece is gone for good.
+- A second finger can tap any button in the row during a drag. The drag carries on, except that Pause ends it with the piece still in hand. A tap acts once, as it's lifted, and not at all if the finger has slid off or the button is greyed out.
 - A piece is lowered from where you hold it, so a trunk can go under a table.
 - The dial shows every beat to come, and the words under it name the drums that strike next. A drum strikes when its lamps are full, and its chevrons show how hard.
 - Slower drums kick harder, and so do drums that strike together. A drumhead kicks hardest at its middle, and 120 kg halves its kick.
@@ -44,7 +45,7 @@ Deliveries:
 - A pause stops a piece's time. After Carry on you can set it down at once, except that for 350 ms a click or tap on the spot that you just pressed is taken for a double click.
 
 More time:
-- It adds two counts to the deadline of the piece in hand, at once, and a drag carries on. You have three each night, and may spend several on one piece. The button shows how many remain, and a second finger can press it during a drag.
+- It adds two counts to the deadline of the piece in hand, at once, and a drag carries on. You have three each night, and may spend several on one piece. The button shows how many remain.
 - The time belongs to that arrival alone. No other deadline moves, and a piece that comes back from lost property has six counts again.
 - It makes no sound and leaves Hurry as it is. Arrivals, critics, stars and records are as usual.
 - A press that can't be granted changes nothing and isn't spent, and the button is greyed out meanwhile. That's so with none left, with an empty hand, for the first piece, during a pause, and where the deadline would pass fifty-nine.

@@ -98,8 +98,11 @@ dialog.placard > * { margin: 0 }
   color: var(--ink);
   font-size: 0.9em;
   font-weight: bold;
+  touch-action: none;
 }
 
+/* A touch that began on an icon would end unheard if the tap replaced that icon. */
+.toolbar button * { pointer-events: none }
 .toolbar button[aria-pressed="true"] { background: var(--brass) }
 .toolbar button:disabled { background: #a99b85; opacity: 1 }
 .remaining { width: 1.3em; border-radius: 50%; background: var(--ink); color: var(--cream); line-height: 1.3 }

@@ -4,9 +4,6 @@ import ./play
 import ./saved
 import ./stage { focus_stage }
 
-// A tap's click comes no later than this after the finger is lifted.
-const click_delay = 500ms
-
 pub view Toolbar() {
   <div class="toolbar">
     if play.is_under_way {
@@ -21,7 +18,7 @@ pub view Toolbar() {
       >
         <Icon name={icons.fast_forward}/>"Hurry"
       </Tool>
-      <button on.click={play.pause()}><Icon name={icons.pause}/>"Pause"</button>
+      <Tool on.use={play.pause()}><Icon name={icons.pause}/>"Pause"</Tool>
     }
     <Tool on.use={play.toggle_sound()}>
       if saved.is_muted {
@@ -34,21 +31,7 @@ pub view Toolbar() {
 }
 
 view MoreTime() {
-  // A browser sends no click for a tap while another finger is dragging the piece. So a tap counts
-  // as it's lifted, and any click that follows is the same press.
-  action tap() {
-    restart if running
-
-    play.extend()
-    await sleep(click_delay)
-  }
-
-  <Tool
-    class="more-time"
-    disabled={not play.can_extend}
-    on.pointerup={if event.touch and is_inside(event) { tap() }}
-    on.use={if not tap.running { play.extend() }}
-  >
+  <Tool class="more-time" disabled={not play.can_extend} on.use={play.extend()}>
     <Icon name={icons.hourglass}/>"More time "
     <span class="remaining">{play.show.deliveries.extensions_left}</span>
     <span class="sr-only">" left"</span>
@@ -59,13 +42,28 @@ fn is_inside(event: PointerEvent) -> Bool {
   0.0 <= event.x <= event.width and 0.0 <= event.y <= event.height
 }
 
-view Tool(on.use, children: view(), ...button) {
+// A browser sends no click for a tap while another finger is down, so a tap counts as it's lifted.
+view Tool(on.use, disabled: Bool = false, children: view(), ...button) {
+  var is_tapped = false
+
+  fn act() {
+    on.use()
+    if play.is_running { focus_stage() }
+  }
+
+  fn lift(event: PointerEvent) {
+    @is_tapped = event.touch and is_inside(event) and not disabled
+    if @is_tapped { act() }
+  }
+
+  // A lone finger's click is called off, and not just ignored, since it would go to whatever is
+  // there by then, such as the Interval card.
   <button
     ...
-    on.click={
-      on.use()
-      if play.is_running { focus_stage() }
-    }
+    disabled={disabled}
+    on.pointerup={lift(event)}
+    on.touchend={if @is_tapped { event.prevent_default() }}
+    on.click={act()}
   >
     children()
   </button>

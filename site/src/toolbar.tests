@@ -1,4 +1,4 @@
-import test_tabs { BrowserTab, css, wait }
+import test_tabs { BrowserTab, becomes_true, css, wait }
 import ./helpers { click_at, is_holding, open_night_until, take_stage, text_of }
 
 with test_tabs
@@ -222,9 +222,11 @@ test "a second finger's Pause ends the drag, and lifting the first presses nothi
   wait(1s)
   expect tab.is_visible("The band is holding at 2.")
   tab.tap("Carry on")
-  expect is_holding(tab, "piano") and tab.is_visible("4.5 counts left")
-  wait(300ms)
+  expect tab.is_visible("4.5 counts left")
+  wait(100ms)
   expect text_of(tab, ".height") == "0.85 m"
+  begin_drag(tab)
+  expect height_on_letting_go(tab) == "2.00 m"
 }
 
 type Press = click | tap | second_finger | first_of_two | slide_off
@@ -269,8 +271,9 @@ test "every button of the row acts once, however it's pressed, unless the finger
       "[Turn] [More time 3 left] [Hurry] [Pause] [Mute]"
     }
 
+  // The gauge holds steady while the table hops.
   tab.press("space")
-  wait(200ms)
+  expect becomes_true(1s, () => text_of(tab, ".height") != "0.85 m")
   expect text_of(tab, ".height") == if acts { "2.29 m" } else { "2.00 m" }
 }
 
