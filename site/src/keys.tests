@@ -1,4 +1,4 @@
-import test_tabs { BrowserTab, wait }
+import test_tabs { BrowserTab, css, wait }
 import ./helpers { open_night_until, text_of }
 
 with test_tabs
@@ -28,4 +28,56 @@ test "a held Escape or P is one press, and Control-P is none" {
   expect is_holding_at_three(tab)
   hold(tab, key)
   expect not tab.is_visible("Carry on") and text_of(tab, ".time-left") == "2.0 counts left"
+}
+
+const keys = ["escape", "p", "enter", "space", "r", "h", "t"]
+
+test "no key's repeats do anything, whichever button has the focus" {
+  set_time_limit(4m)
+  tab = open_night_until(1500ms)
+  focus = each(css(".stage"), "Pause", "Mute", "Carry on", "Start over", "Playbill")
+  for key in keys {
+    if tab.is_visible("Opening night") { tab.click("Opening night") }
+    is_on_card = focus is "Carry on" | "Start over" | "Playbill"
+    if tab.is_visible("Carry on") != is_on_card { tab.press("p") }
+    if tab.is_visible("Unmute") and not is_on_card { tab.click("Unmute") }
+    tab.focus(focus)
+    tab.key_down(key)
+    pressed = tab.screen()
+    for _ in 0..2 {
+      tab.key_repeat(key)
+      expect (key, tab.screen()) == (key, pressed)
+    }
+
+    tab.key_up(key)
+  }
+}
+
+test "a key that was already down doesn't end a pause" {
+  set_time_limit(120s)
+  tab = open_night_until(1500ms)
+  for key in keys {
+    if key is "escape" | "p" { tab.press("p") }
+    tab.key_down(key)
+    tab.click("Pause")
+    tab.key_repeat(key)
+    tab.key_up(key)
+    expect (key, tab.is_visible("Carry on")) == (key, true)
+    tab.click("Carry on")
+  }
+}
+
+test "with Control, Command or Alt, neither P nor Escape begins or ends a pause" {
+  set_time_limit(120s)
+  tab = open_night_until(1500ms)
+  for is_paused in [false, true] {
+    for chord in ["ctrl", "meta", "alt"].flat_map(held => ["{held}+p", "{held}+escape"]) {
+      tab.press(chord)
+      expect (chord, tab.is_visible("Carry on")) == (chord, is_paused)
+    }
+
+    tab.press("shift+p")
+  }
+
+  expect not tab.is_visible("Carry on")
 }
