@@ -1,5 +1,6 @@
 // The cards that explain the game: one before the show, and one while it's paused.
 import widgets/dialog
+import ./keys
 import ./play
 import ./rules/show { ShowKind }
 import ./saved
@@ -70,7 +71,7 @@ pub view Interval() {
     aria-label="Interval"
     on.close={carry_on()}
     on.pointerdown={note_interval_press(event)}
-    on.keydown={if event.key is "p" | "P" and not event.repeat { carry_on() }}
+    on.keydown={if keys.press_on_card(event) { carry_on() }}
   >
     <h2>"Interval"</h2>
     <p>"The band is holding at {play.count}."</p>
