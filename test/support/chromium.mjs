@@ -1,6 +1,6 @@
 // Serves the built site on the loopback address, and runs each case in a fresh page of Chromium.
 import { spawn } from "node:child_process"
-import { once } from "node:events"
+import { EventEmitter, once } from "node:events"
 import { mkdtemp, readFile, rm } from "node:fs/promises"
 import { createServer } from "node:http"
 import { tmpdir } from "node:os"
@@ -28,11 +28,15 @@ function launch(profile) {
   const stdio = ["ignore", "ignore", "ignore", "pipe", "pipe"]
   const child = spawn(process.env.CHROME_PATH ?? "chromium", flags, { stdio })
   const replies = new Map()
+  const events = new EventEmitter()
   let unread = ""
   child.stdio[4].setEncoding("utf8").on("data", text => {
     const messages = (unread + text).split("\0")
     unread = messages.pop()
-    for (const message of messages.map(JSON.parse)) replies.get(message.id)?.(message)
+    for (const message of messages.map(JSON.parse)) {
+      if (message.method) events.emit(message.method)
+      else replies.get(message.id)(message)
+    }
   })
 
   const send = (method, params = {}, sessionId) => new Promise((resolve, reject) => {
@@ -41,10 +45,10 @@ function launch(profile) {
     setTimeout(reject, caseLimitMs, Error(`${method} got no answer`)).unref()
     child.stdio[3].write(JSON.stringify({ id, method, params, sessionId }) + "\0")
   })
-  return { child, send }
+  return { child, send, events }
 }
 
-async function runCase(send, url, source, { body, input }) {
+async function runCase({ send, events }, url, source, { body, onReturn, input }) {
   const { browserContextId } = await send("Target.createBrowserContext")
   const { targetId } = await send("Target.createTarget", { url: "about:blank", browserContextId })
   const { sessionId } = await send("Target.attachToTarget", { targetId, flatten: true })
@@ -52,26 +56,41 @@ async function runCase(send, url, source, { body, input }) {
   const screen = { width: 1200, height: 705, deviceScaleFactor: 0.25, mobile: false }
   await tell("Emulation.setDeviceMetricsOverride", screen)
   await tell("Page.enable")
+
+  async function navigate(method, params) {
+    const signal = AbortSignal.timeout(caseLimitMs)
+    await Promise.all([once(events, "Page.frameNavigated", { signal }), tell(method, params)])
+  }
+
+  async function evaluate(expression) {
+    const reply = await tell("Runtime.evaluate", { expression, awaitPromise: true, userGesture: true })
+    return reply.exceptionDetails?.exception.description
+  }
+
+  if (onReturn) await navigate("Page.navigate", { url: "data:text/html,Another page" })
   await tell("Page.addScriptToEvaluateOnNewDocument", { source })
-  await tell("Page.navigate", { url })
-  const { exceptionDetails } = await tell("Runtime.evaluate", {
-    expression: `pageIsReady().then(() => (${body})(${JSON.stringify(input)}))`,
-    awaitPromise: true,
-    userGesture: true,
-  })
+  await navigate("Page.navigate", { url })
+  let failure = await evaluate(`pageIsReady().then(() => (${body})(${JSON.stringify(input)}))`)
+  if (onReturn && !failure) {
+    const { entries } = await tell("Page.getNavigationHistory")
+    for (const { id } of entries.slice(-2)) await navigate("Page.navigateToHistoryEntry", { entryId: id })
+    failure = await evaluate(`pageIsBack().then(() => (${onReturn})(${JSON.stringify(input)}))`)
+  }
+
   await send("Target.disposeBrowserContext", { browserContextId })
-  return exceptionDetails?.exception.description
+  return failure
 }
 
 // A case's body is sent to the page as text, so it sees hall.js and nothing of its own file.
+// If the case has an `onReturn`, the browser then goes Back and Forward, and that's run likewise.
 export async function runCases(cases) {
   const source = await readFile(new URL("hall.js", import.meta.url), "utf8")
   const server = await serve(process.env.SITE)
   const profile = await mkdtemp(join(tmpdir(), "sixty-"))
-  const { child, send } = launch(profile)
+  const { child, ...browser } = launch(profile)
   try {
     for (const each of cases) {
-      const failure = await runCase(send, `http://127.0.0.1:${server.address().port}/`, source, each)
+      const failure = await runCase(browser, `http://127.0.0.1:${server.address().port}/`, source, each)
       console.log(failure ? `FAILED: ${each.title}\n  ${failure}` : `ok: ${each.title}`)
       if (failure) process.exitCode = 1
     }

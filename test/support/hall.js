@@ -40,6 +40,13 @@ async function pageIsReady() {
   await wait(0.2)
 }
 
+// The first frame after five seconds away is that long.
+async function pageIsBack() {
+  expect(clockMs > 0, "the browser to have kept the page")
+  while (document.hidden) await new Promise(setTimeout)
+  await frame(5000)
+}
+
 // Painting is most of a frame's time, so it's left out except for a picture.
 let isPainting = false
 for (const method of ["fill", "fillRect", "fillText", "stroke", "clip"]) {
@@ -94,8 +101,8 @@ async function startOver() {
 }
 
 // The first piece goes on the five-drum and the six-drum, so it makes no noise before count five.
-async function beginShow() {
-  await click("Rehearsal")
+async function beginShow(kind = "Rehearsal") {
+  await click(kind)
   await wait(0.2)
   await setDown(1.5)
 }
