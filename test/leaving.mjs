@@ -27,4 +27,39 @@ for (const isMuted of [false, true]) {
   }, isMuted)
 }
 
+const moments = ["the start", "a wind-up", "a hurry", "a pause", "the leap", "the freeze", "the fall", "the end"]
+for (const moment of moments) {
+  test(`left at ${moment}, nothing goes on unasked, and no note is taken up again`, async moment => {
+    const playTo = phase => playUntil(() => document.querySelector(`.hall.${phase}`), frameMs)
+    await (moment === "the start" ? click("Opening night") : beginShow("Opening night"))
+    if (moment === "a hurry") await wait(1.2).then(() => click("Hurry"))
+    await wait(moment === "a pause" ? 2.04 : 1.8)
+    if (moment === "a pause") await click("Pause")
+    const phase = { "the leap": "leaping", "the freeze": "frozen", "the fall": "falling", "the end": "over" }[moment]
+    if (phase) await playUntil(() => count() === 59).then(() => playTo(phase))
+    window.standing = () => [count(), textOf(".tally"), document.querySelector(".hall").classList[3]].join()
+    window.left = { time: speaker.currentTime, notes: notes.length, standing: standing() }
+  }, async moment => {
+    await wait(6)
+    expect(moment === "the end" ? isOver() : isPaused(), "the Interval card, unless the show is over")
+    expect(standing() === left.standing, `${left.standing}, but got ${standing()}`)
+    const asked = speaker.currentTime
+    expect(notes.length === left.notes, "no new note")
+    if (isPaused()) await click("Carry on")
+    await wait(1)
+    expect(!isPaused(), "the show to go on")
+    const firstNew = notes[left.notes]?.time ?? asked + 1
+    expect((await recording()).isSilent(left.time, firstNew), "silence until a new note is played")
+  }, moment)
+}
+
+// A phone may do this when its owner changes to another app.
+test("a page that goes out of sight with no blur is paused too", async () => {
+  await beginShow()
+  Object.defineProperties(document, { hidden: { value: true }, visibilityState: { value: "hidden" } })
+  document.dispatchEvent(new Event("visibilitychange", { bubbles: true }))
+  await settle()
+  expect(isPaused(), "a pause")
+})
+
 await runCases(cases)

@@ -72,8 +72,10 @@ async function runCase({ send, events }, url, source, { body, onReturn, input })
   await navigate("Page.navigate", { url })
   let failure = await evaluate(`pageIsReady().then(() => (${body})(${JSON.stringify(input)}))`)
   if (onReturn && !failure) {
-    const { entries } = await tell("Page.getNavigationHistory")
-    for (const { id } of entries.slice(-2)) await navigate("Page.navigateToHistoryEntry", { entryId: id })
+    for (const way of ["back", "forward"]) {
+      await navigate("Runtime.evaluate", { expression: `setTimeout(() => history.${way}())` })
+    }
+
     failure = await evaluate(`pageIsBack().then(() => (${onReturn})(${JSON.stringify(input)}))`)
   }
 
