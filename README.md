@@ -23,6 +23,7 @@ It's written in Stet, whose pages are experimental. It has been tried only in Ch
 - Every show has the same pieces, partly shuffled, and the first piece starts the count. In a Rehearsal, each of the others comes to hand a count after the last was set down, and a fallen piece is gone for good.
 - A second finger can tap any button in the row during a drag. The drag carries on, except that Pause ends it with the piece still in hand. A tap acts once, as it's lifted, and not at all if the finger has slid off or the button is greyed out.
 - However long a key is held, that's one press, except that the arrows glide. With Control, Command or Alt, neither P nor Escape begins or ends a pause, and P is left to the browser.
+- A show pauses when you leave its window, tab or page, even if it's muted. If the browser brings the page back, as Forward may, the show is paused and silent until you carry on, and no note that was cut off is finished. A page that's loaded afresh has the playbill.
 - A piece is lowered from where you hold it, so a trunk can go under a table.
 - The dial shows every beat to come, and the words under it name the drums that strike next. A drum strikes when its lamps are full, and its chevrons show how hard.
 - Slower drums kick harder, and so do drums that strike together. A drumhead kicks hardest at its middle, and 120 kg halves its kick.

@@ -17,10 +17,10 @@ with Speaker = WebAudio {}
 // Only the conductor moves the show on, so its claims about warnings cover the whole page.
 claim never uses Show.tick except [Conductor.advance]
 
-// Nobody should lose a tower while they're in another window.
+// Nobody should lose a tower while they're in another window, app or page.
 task pause_when_away {
   loop {
-    await Window.wait_for(["blur"])
+    await Window.wait_for(["blur", "visibilitychange", "pagehide"])
     play.pause()
   }
 }

@@ -55,17 +55,29 @@ fn new_mixer(context: AudioContext) -> AudioNode {
 
 // The sound's clock stops with it, so the notes that were under way would go on when it came back.
 // They're left behind with the old mixer.
+fn drop_notes() {
+  if edit @output is some(stopped) {
+    stopped.mixer.disconnect()
+    stopped.mixer = new_mixer(stopped.context)
+    stopped.stops += 1
+  }
+}
+
 task drop_stopped_notes {
   run while @output is not none
 
   context = @output?.context else return
   loop {
     _ = await context.next_statechange()
-    if context.state is not :running and edit @output is some(stopped) {
-      stopped.mixer.disconnect()
-      stopped.mixer = new_mixer(context)
-      stopped.stops += 1
-    }
+    if context.state is not :running { drop_notes() }
+  }
+}
+
+// A browser that keeps the page for Back or Forward stops its sound with no change of state.
+task drop_notes_on_leaving {
+  loop {
+    await Window.wait_for(["pagehide"])
+    drop_notes()
   }
 }
 
