@@ -34,7 +34,7 @@ function launch(profile) {
     const messages = (unread + text).split("\0")
     unread = messages.pop()
     for (const message of messages.map(JSON.parse)) {
-      if (message.method) events.emit(message.method)
+      if (message.method) events.emit(message.method, message.params)
       else replies.get(message.id)(message)
     }
   })
@@ -56,6 +56,11 @@ async function runCase({ send, events }, url, source, { body, onReturn, input })
   const screen = { width: 1200, height: 705, deviceScaleFactor: 0.25, mobile: false }
   await tell("Emulation.setDeviceMetricsOverride", screen)
   await tell("Page.enable")
+  await tell("Runtime.enable")
+  await tell("Runtime.addBinding", { name: "askForScreen" })
+  events.removeAllListeners().on("Runtime.bindingCalled", ({ payload }) => {
+    tell("Emulation.setDeviceMetricsOverride", { ...screen, ...JSON.parse(payload) })
+  })
 
   async function navigate(method, params) {
     const signal = AbortSignal.timeout(caseLimitMs)
