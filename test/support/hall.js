@@ -56,7 +56,7 @@ async function resize(width, height) {
 
 // Painting is most of a frame's time, so it's left out except for a picture.
 let isPainted = () => false
-for (const method of ["fill", "fillRect", "fillText", "stroke", "clip"]) {
+for (const method of ["fill", "fillRect", "fillText", "stroke", "strokeText", "clip"]) {
   const paint = CanvasRenderingContext2D.prototype[method]
   CanvasRenderingContext2D.prototype[method] = function (...args) {
     if (isPainted(method)) paint.apply(this, args)
@@ -91,7 +91,7 @@ async function boxOfDrumsAndFurniture() {
   const stage = document.querySelector(".stage")
   const pen = stage.getContext("2d")
   pen.reset()
-  await paintOnly(method => saves > 0 && method !== "fillText")
+  await paintOnly(method => saves > 0 && !method.endsWith("Text"))
   const { top, width } = stage.getBoundingClientRect()
   const [step, bottom] = [width / stage.width, inWindow(0, -0.62).y]
   const { data } = pen.getImageData(0, 0, stage.width, Math.floor((bottom - top) / step))
