@@ -7,7 +7,7 @@ const test = (title, input) => cases.push({ title, body: playShow, input })
 
 // A move is a count and a place to set the piece down. The whole fall is watched in the first
 // window, and the result is looked at in each of them.
-async function playShow({ kind, opening, moves, score, windows }) {
+async function playShow({ kind, seed, moves, score, windows }) {
   const boxOf = selector => document.querySelector(selector).getBoundingClientRect()
   const overlap = (a, b) => a.left < b.right && b.left < a.right && a.top < b.bottom && b.top < a.bottom
   const isIn = (a, b) => a.left >= b.left && a.top >= b.top && a.right <= b.right && a.bottom <= b.bottom
@@ -25,25 +25,13 @@ async function playShow({ kind, opening, moves, score, windows }) {
     expect(inWindow(2.5, 0).x - inWindow(-2.5, 0).x >= 60, "the drums not to be tiny" + found)
   }
 
-  // An opening night names its pieces only as they're about to arrive.
-  async function hasOpening() {
-    for (const [place, piece] of opening.entries()) {
-      if (place === 2) await setDown(moves[0][1]).then(() => wait(1))
-      if (place === 3) await wait(6)
-      if (!textOf(`.waiting li:nth-child(${place === 0 ? 1 : 2})`).startsWith(piece)) return false
-    }
-
-    return true
-  }
-
   await resize(...windows[0])
+  chooseSeed(seed)
   await click("Mute")
   await click(kind)
   await wait(0.2)
-  while (!await hasOpening()) await startOver()
-  if (count() === 0) await setDown(moves[0][1])
-  let now = count()
-  for (const [time, x] of moves.slice(1)) {
+  let now = 0
+  for (const [time, x] of moves) {
     for (; now < time; now += 0.25) await frame(250)
     await setDown(x)
   }
@@ -61,10 +49,13 @@ async function playShow({ kind, opening, moves, score, windows }) {
   }
 }
 
+// These seeds are named for their first pieces.
+const [trunkPianoTableChair, pianoTable] = [9, 23]
+
 for (const [drum, x] of [["two", -2], ["six", 2]]) {
   test(`four pieces on the ${drum}-drum, the five drums and the front page can all be seen`, {
     kind: "Opening night",
-    opening: ["trunk", "piano", "table", "chair"],
+    seed: trunkPianoTableChair,
     moves: [0, 52.5, 54.5, 56.5].map(time => [time, x]),
     score: "3.68 m",
     windows: [[390, 664], [320, 568], [390, 844], [667, 331], [1200, 705]],
@@ -77,21 +68,21 @@ const windows = [
   [667, 331], [768, 1024], [875, 700], [877, 700], [1200, 705], [1920, 400], [2560, 1080],
 ]
 
-// A column is built in the last counts, so that it's tall as it leaps and scatters as it lands.
-// Just how it scatters turns on a fraction of a pixel, so it has no score to match.
-const column = (x, pieces) => Array.from({ length: pieces }, (_, n) => [n && 59.5 - 1.25 * (pieces - n), x])
-const overhang = side => [[0, 2.25 * side], [52.5, 2.25 * side]]
+// Every piece goes on the column in the last counts, but for two chairs and a lamp, which would upset
+// it. Just how an upset column scatters turns on a fraction of a pixel, so it has no score to match.
+const column = (x, spare) => Array.from({ length: 13 }, (_, n) => [n && 46.5 + n, [3, 10, 12].includes(n) ? spare : x])
+const overhang = x => [[0, x], [52.5, x]]
 
-for (const [tower, kind, opening, moves, first, score] of [
-  ["a column on the two-drum", "Rehearsal", ["trunk", "piano"], column(-2, 10), [320, 568]],
-  ["a column on the three-drum", "Rehearsal", ["piano", "table"], column(-1, 10), [1200, 705]],
-  ["a column on the four-drum", "Rehearsal", ["trunk", "piano"], column(0, 13), [390, 844]],
-  ["a column on the six-drum", "Rehearsal", ["trunk", "piano"], column(2, 10), [667, 331]],
-  ["an overhang to the left", "Opening night", ["piano", "table"], overhang(-1), [1024, 768], "2.00 m"],
-  ["an overhang to the right", "Opening night", ["piano", "table"], overhang(1), [390, 844], "2.00 m"],
+for (const [tower, kind, seed, moves, first, score] of [
+  ["a column on the two-drum", "Rehearsal", trunkPianoTableChair, column(-2, 2.5), [320, 568], "10.90 m"],
+  ["a column on the four-drum", "Rehearsal", trunkPianoTableChair, column(0, 2.5), [1200, 705], "10.90 m"],
+  ["an upset column on the three-drum", "Rehearsal", trunkPianoTableChair, column(-1, -1), [390, 844]],
+  ["an upset column on the six-drum", "Rehearsal", trunkPianoTableChair, column(2, 2), [667, 331]],
+  ["an overhang to the left", "Opening night", pianoTable, overhang(-2.25), [1024, 768], "2.00 m"],
+  ["an overhang to the right", "Opening night", pianoTable, overhang(2.25), [390, 844], "2.00 m"],
 ]) {
   test(`the front page covers nothing of ${tower}, in any window`, {
-    kind, opening, moves, score, windows: [first, ...windows],
+    kind, seed, moves, score, windows: [first, ...windows],
   })
 }
 

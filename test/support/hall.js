@@ -15,6 +15,9 @@ function expect(condition, what) {
 let draws = 0
 crypto.getRandomValues = array => array.fill(++draws)
 
+// Gives the first show this seed, which is its draw modulo a million.
+function chooseSeed(seed) { draws = 1_000_000 + seed - 1 }
+
 // The frames
 
 let clockMs = 0
