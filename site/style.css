@@ -178,12 +178,22 @@ dialog.placard > * { margin: 0 }
   transition: all 0.35s ease-out;
 }
 
+.hall { --paper-middle: 14vw; --paper-width: min(56vh, 25vw) }
+
 .newspaper.aside {
   top: 42%;
-  left: 16.5vw;
-  width: min(56vh, 29vw);
+  left: var(--paper-middle);
+  width: var(--paper-width);
   rotate: -3deg;
   box-shadow: 0 12px 40px #000b, 0 0 0 150vmax #0000;
+}
+
+/* The camera then keeps the drums and the furniture in here, between the tilted paper and the result. */
+.clearing {
+  position: absolute;
+  left: calc(var(--paper-middle) + 0.56 * var(--paper-width));
+  right: 19em;
+  min-width: 4em;
 }
 
 .falling :is(.count, .lost-property) { visibility: hidden }
@@ -274,7 +284,9 @@ dialog.placard > * { margin: 0 }
   .exits { grid-column: 1 / -1; grid-template-columns: auto auto auto }
   .result button { min-height: 0; padding: 0.4em; font-size: 1em }
 
-  .newspaper.aside { top: calc(var(--band) + 23vw); left: 17vw; width: 30vw }
+  .hall { --paper-middle: 17vw; --paper-width: min(30vw, 0.68 * (100dvh - var(--band) - 2.6rem)) }
+  .newspaper.aside { top: calc(var(--band) + 0.76 * var(--paper-width)) }
+  .clearing { right: 0 }
   .toolbar { right: 0; left: 0; justify-content: center }
   .toolbar button { font-size: 1em }
 }

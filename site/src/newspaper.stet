@@ -21,6 +21,7 @@ pub view Newspaper() {
     aria-label="Front page: {@facts.headline()}. {@facts.summary()}.{@notice else ""}"
     on.mount={await go_to_press(element)}
   ></canvas>
+  <div class="clearing"></div>
   <div class="flash"></div>
 }
 

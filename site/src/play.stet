@@ -1,5 +1,6 @@
 // The state of the game, and everything that can change it.
-import ./camera { Camera }
+import page { Rect }
+import ./camera { Camera, reach_of }
 import ./hand { Hand }
 import ./rules/conductor { Conductor, longest_frame_ms, seconds_to_strike }
 import ./rules/critics { Review }
@@ -33,6 +34,7 @@ pub var withdrawals = 0
 pub var is_new_best = false
 pub var camera = Camera(1.0, 1.0, lowest_ceiling, 1.0)
 var ceiling = lowest_ceiling
+var reach = 0.0
 
 pub live phase = @show.phase()
 pub live is_opening_night = @show.kind == :opening_night
@@ -121,11 +123,12 @@ pub fn place() {
   @hand.let_go(landing.position.y, max(landing.bounds.top, F64(@show.height) / 100.0))
 }
 
-// Lets this much time pass, on a stage of this size in pixels.
-pub fn advance(ms: Size, width: F64, height: F64) {
+// Lets this much time pass, on a stage of this size in pixels. The clearing is the part of it that
+// the front page leaves free once it has moved aside.
+pub fn advance(ms: Size, width: F64, height: F64, clearing: Rect?) {
   played_ms = min(ms, longest_frame_ms)
   seconds = F64(played_ms) / 1000.0
-  frame_tower(seconds, width, height)
+  frame_tower(seconds, width, height, clearing)
   is_sound_steady = follow_sound()
   if not @is_running { return }
   if is_sound_steady { @hearing.play_for(played_ms) }
@@ -146,7 +149,7 @@ pub fn advance(ms: Size, width: F64, height: F64) {
   }
 
   // The critics' line may have just moved up, and this frame has to show it.
-  frame_tower(0.0, width, height)
+  frame_tower(0.0, width, height, clearing)
 }
 
 fn sound(cue: Cue) {
@@ -155,7 +158,7 @@ fn sound(cue: Cue) {
 }
 
 // The camera eases back as the tower grows. A wide window keeps room for a placard on each side.
-fn frame_tower(seconds: F64, width: F64, height: F64) {
+fn frame_tower(seconds: F64, width: F64, height: F64, clearing: Rect?) {
   var wanted = max(F64(@show.height) / 100.0 + headroom, lowest_ceiling), least = 0.0
   if @show.next_review() is some(review) {
     // While one mark is being settled, the camera starts to make room for the next target.
@@ -163,8 +166,16 @@ fn frame_tower(seconds: F64, width: F64, height: F64) {
     least = ceiling_for(review)
   }
 
-  @ceiling = max(@ceiling + (wanted - @ceiling) * (1.0 - (-3.0 * seconds).exp()), least)
+  easing = 1.0 - (-3.0 * seconds).exp()
+  @ceiling = max(@ceiling + (wanted - @ceiling) * easing, least)
   @camera = Camera(width, height, @ceiling, if width > height * 1.25 { 10.5 } else { 5.5 })
+
+  // The camera keeps up with furniture that spreads, and only eases in after it.
+  spread = reach_of(@show.pile.bodies)
+  @reach = max(@reach + (spread - @reach) * easing, spread)
+  if @phase is :falling | :over and clearing is some(free) {
+    @camera = @camera.between(free.x, free.x + free.width, @reach)
+  }
 }
 
 fn ceiling_for(review: Review) -> F64 { F64(review.target) / 100.0 + target_headroom }

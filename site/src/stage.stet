@@ -1,5 +1,6 @@
 // The canvas that the show is painted on, and the pointer that plays on it.
 import browser
+import page
 import ./keys
 import ./paint/scene { paint_poster, paint_show }
 import ./play
@@ -104,7 +105,7 @@ fn animate(canvas: HTMLCanvasElement) {
   loop {
     now = await next_frame_ms()
     (width, height) = fit_to_screen(canvas)
-    play.advance(max(now - last_frame, 0), width, height)
+    play.advance(max(now - last_frame, 0), width, height, page.rect(".clearing"))
     last_frame = now
     if play.mode == :poster {
       paint_poster(pen, play.camera, tower)

@@ -14,7 +14,7 @@ pub fn paint_backdrop(brush: Brush, view: Bounds) {
   glow.add_color_stop(0.55, "#1a4650")
   glow.add_color_stop(1, "#0f232f")
   brush.pen.fill_style = glow
-  brush.pen.fill_rect(view.left, view.bottom, 2.0 * view.right, view.top - view.bottom)
+  brush.pen.fill_rect(view.left, view.bottom, view.right - view.left, view.top - view.bottom)
   for ray in -1..=12 {
     from = heading((F64(ray) + 0.25) * pi / 12.0) * 60.0
     to = heading((F64(ray) + 0.75) * pi / 12.0) * 60.0
@@ -32,8 +32,8 @@ pub fn paint_backdrop(brush: Brush, view: Bounds) {
 
 // The curtain hangs in folds from the top, and is gathered by a cord near the floor.
 fn paint_curtain(brush: Brush, view: Bounds, side: F64) {
-  breadth = min(view.right - 2.55, view.right * 0.42)
-  edge = view.right * side
+  edge = if side < 0.0 { view.left } else { view.right }
+  breadth = min(edge.abs() - 2.55, edge.abs() * 0.42)
   waist = view.bottom + (view.top - view.bottom) * 0.3
   for fold in reverse 1..=8 {
     inward = -side * breadth * F64(fold) / 8.0
