@@ -1,5 +1,5 @@
 #!/usr/bin/env node
-// Builds towers in the built page, and measures what the front page covers.
+// Builds towers in the built page, measures what the front page covers and reads what it says.
 import { runCases } from "./support/chromium.mjs"
 
 const cases = []
@@ -7,7 +7,10 @@ const test = (title, input) => cases.push({ title, body: playShow, input })
 
 // A move is a count and a place to set the piece down. The whole fall is watched in the first
 // window, and the result is looked at in each of them.
-async function playShow({ kind, seed, moves, score, windows }) {
+async function playShow({ kind, seed, moves, score, story, windows }) {
+  const printed = []
+  spyOn(CanvasRenderingContext2D, "fillText", (pen, text) => pen.canvas.isConnected || printed.push(text))
+
   const boxOf = selector => document.querySelector(selector).getBoundingClientRect()
   const overlap = (a, b) => a.left < b.right && b.left < a.right && a.top < b.bottom && b.top < a.bottom
   const isIn = (a, b) => a.left >= b.left && a.top >= b.top && a.right <= b.right && a.bottom <= b.bottom
@@ -40,6 +43,7 @@ async function playShow({ kind, seed, moves, score, windows }) {
   for (; !isOver(); await frame(120)) await expectAllInView()
   await expectAllInView()
   expect(!score || textOf(".result .height") === score, `${score}, but got ${textOf(".result .height")}`)
+  expect(!story || printed.join(" ").includes(story), `to read "${story}" in "${printed.join(" ")}"`)
 
   // The camera closes in once the critics' line has gone.
   await wait(3)
@@ -83,6 +87,15 @@ for (const [tower, kind, seed, moves, first, score] of [
 ]) {
   test(`the front page covers nothing of ${tower}, in any window`, {
     kind, seed, moves, score, windows: [first, ...windows],
+  })
+}
+
+for (const [fate, move, story] of [
+  ["hooks round the six-drum", [53.5, 2.1], "Nothing had fallen on the orchestra"],
+  ["falls", [10.5, 9], "The orchestra pit had already taken delivery of 1."],
+]) {
+  test(`of a table that ${fate}, the front page says: ${story}`, {
+    kind: "Rehearsal", seed: pianoTable, moves: [[0, 0], move], score: "1.15 m", story, windows: [[1200, 705]],
   })
 }
 
