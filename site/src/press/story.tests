@@ -1,6 +1,8 @@
+import random
 import ../rules/furniture { delivery }
 import ../rules/geometry { point }
-import ../rules/show { Hold, ShowKind }
+import ../rules/helpers { place_on, play_to }
+import ../rules/show { Cue, Hold, ShowKind }
 
 test "the reporter notes what's in the air, what's on top and what was lost" {
   // This delivery opens with the table, which is set down so far out that it falls.
@@ -19,6 +21,29 @@ test "the reporter notes what's in the air, what's on top and what was lost" {
   expect facts.paragraphs()[0].contains("counted 2 pieces")
   expect Facts { ..facts, whim: 0 }.headline() == "Local trunk hops"
   expect Facts { ..facts, whim: 0, height: 800 }.headline() == "trunk nears the moon"
+}
+
+test "the reporter counts just as many pieces in the pit as were heard to crash into it" {
+  set_time_limit(120s)
+  var crashed = 0, on_the_way = 0
+  for seed in 0..40 {
+    // Late pieces near the ends of the row are caught hanging, toppling or falling.
+    var generator = random.new(seed), show = Show(seed), heard = List<Cue>()
+    show.place(Hold { at: point(0.0, 9.0) })
+    for count in [53.0, 57.5, 58.5, 59.5] {
+      heard.append(play_to(edit show, count))
+      place_on(edit show, count, (2.3 + 0.3 * generator.float()) * F64(seed % 2 * 2 - 1))
+    }
+
+    while show.phase() != :frozen { heard.append(show.tick()) }
+    (facts, crashes) = (Facts(show), heard.count(cue => cue is :crash))
+    expect (seed, facts.lost) == (seed, crashes)
+    expect facts.paragraphs()[1].starts_with("Nothing had fallen") == (crashes == 0)
+    crashed += crashes
+    on_the_way += show.pile.bodies.size - facts.aloft - crashes
+  }
+
+  expect crashed >= 10 and on_the_way >= 10
 }
 
 test "an empty stage still makes the paper" {
