@@ -33,6 +33,7 @@ It's written in Stet, whose pages are experimental. It has been tried only in Ch
 - No drum strikes on fifty-nine, and the wind-up for sixty is heard in its second half.
 - Sixty throws up every piece that stands on the drums, directly or through others, with a fixed lift as well as the kicks, so that no weight can hold a tower down.
 - Nothing is hoisted for the photograph. Such a piece may be down in the flash only if it's hooked round an end drum, is clamped by one that is, or has been knocked or spun back since it leapt.
+- A Rehearsal's front page counts the pieces that had reached the orchestra pit by the flash. One that's hanging or still falling hadn't.
 - After the freeze the front page moves aside. The camera then pulls back and moves over as far as it has to, so that the page covers neither the drums nor any furniture that's in sight.
 - Furniture that's still moving 15 seconds after the freeze ends is measured as it stands.
 - Your best height in each kind of show is kept in the browser, and the front page can be saved as a picture. A record from before there were two kinds is the Rehearsal's.

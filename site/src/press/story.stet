@@ -9,6 +9,7 @@ import ../words { meters }
 pub data Facts {
   height: Int,
   aloft: Int,
+  // These had reached the pit, which a piece that was hanging or still falling had not.
   lost: Int,
   // A rehearsal has none. Elsewhere, a piece that fell may be back in the air.
   lost_property: Int?,
@@ -26,7 +27,7 @@ pub fn Facts.new(show: Show) -> Facts {
   Facts {
     height: show.height_at_sixty,
     aloft: aloft.size,
-    lost: show.pile.bodies.size - aloft.size,
+    lost: show.pile.bodies.count(body => body.is_lost()),
     lost_property: if show.kind is :opening_night {
       some(show.deliveries.lost_property.size)
     } else {
