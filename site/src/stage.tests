@@ -91,6 +91,20 @@ test "a pause calls off a drag, and P ends the pause" {
   expect tab.is_visible("12 pieces to go")
 }
 
+test "a finger that was on the stage before a pause presses nothing on the card" {
+  set_time_limit(120s)
+  tab = take_stage()
+  tab.press("p")
+  for button in tab.bounding_boxes(css("dialog button")) {
+    tab.press("p")
+    tab.finger_down(css(".stage"), button.x + 20.0, button.y + 10.0)
+    tab.press("p")
+    tab.finger_up()
+    wait(100ms)
+    expect tab.is_visible("Carry on")
+  }
+}
+
 test "a ghost shows where the piece would land" {
   tab = take_stage()
   aim_at(tab, 1.5, 3.0)
