@@ -66,6 +66,7 @@ pub view Stage() {
     if event.touch { play.stop_aiming() }
   }
 
+  // A tap's click is called off, since it would go to any card that had opened under the finger.
   <canvas
     id="stage"
     class="stage"
@@ -79,6 +80,7 @@ pub view Stage() {
     on.pointermove={if @pressed is none or @pressed == event.id { aim(event) }}
     on.pointerup={lift(event)}
     on.pointercancel={if @pressed == event.id { @pressed = none }}
+    on.touchend={event.prevent_default()}
     on.contextmenu={event.prevent_default()}
     on.keydown={keys.set_down(event)}
   ></canvas>
