@@ -30,11 +30,13 @@ It's written in Stet, whose pages are experimental. It has been tried only in Ch
 - A drumhead reaches 2 cm, both to kick and to be muffled, so a rocking tower can't dodge its beat.
 - Weight softens the drumhead, and not always the tower. Muffling one of several drums that strike together may tip a tower more, and that's your risk.
 - A piece weighs on whatever holds it up: more on a wider support, and more on the side where it's loaded. A wedged piece weighs on the pieces that grip it.
+- A strike waits for a fair wind-up, even if repeated stalls hold the count still.
 - No drum strikes on fifty-nine, and the wind-up for sixty is heard in its second half.
 - Sixty throws up every piece that stands on the drums, directly or through others, with a fixed lift as well as the kicks, so that no weight can hold a tower down.
 - Nothing is hoisted for the photograph. Such a piece may be down in the flash only if it's hooked round an end drum, is clamped by one that is, or has been knocked or spun back since it leapt.
 - A Rehearsal's front page counts the pieces that had reached the orchestra pit by the flash. One that's hanging or still falling hadn't.
 - After the freeze the front page moves aside. The camera then pulls back and moves over as far as it has to, so that the page covers neither the drums nor any furniture that's in sight.
+- "Standing" keeps the height from before the leap until the curtain.
 - Furniture that's still moving 15 seconds after the freeze ends is measured as it stands.
 - Your best height in each kind of show is kept in the browser, and the front page can be saved as a picture. A record from before there were two kinds is the Rehearsal's.
 
@@ -126,6 +128,15 @@ These jobs are only tested, though several rules depend on them:
 **The critics mark what's standing, and no star is taken back.**
 - Proved: each mark is the lower of two readings, one on its count and one on the next, each taken before any jolt. The last mark is the score. A mark has a star just when it reaches its target. A mark never changes, and the stars never get fewer. A rehearsal gets no marks.
 
+**One tap or key press acts once at most, and a paused show goes on only when you ask.**
+- Only tested: each button in the row, by a click, a tap and a second finger, and the repeats of each key but the arrows, on the stage, the row and the Interval card. The fingers are Chromium's emulated ones, and it hasn't been tried on a phone.
+
+**No piece loses time, and no beat lands, while you're away or paused.**
+- Only tested: test/leaving.mjs has Chromium go Back and Forward at eight moments of a show, and listens for any note that's taken up again.
+
+**The front page hides nothing that's standing, and reports in the pit only what was there.**
+- Only tested: test/front-page.mjs measures what's painted of eight towers, the tallest of 10.90 m, all through the fall in one window, and at the result in five or more, from 320 to 2,560 pixels wide. In forty shows, the count of the pit is compared with the crashes that were heard.
+
 **Where there's sound, you hear each beat coming, and hear that weight has muffled it.**
 - Only tested: which notes are played, and that weight makes a drum's note quieter, shorter and duller. test/sound.mjs records what Chromium's Web Audio makes of them, for the two-drum alone. On a fresh page its wind-up is heard, and then a louder strike, which the piano muffles in all three ways. Nobody has listened to it.
 
@@ -135,10 +146,10 @@ These jobs are only tested, though several rules depend on them:
 
 ## The code
 
-The page is in site/src, and the scripts that listen to it are in test/.
+The page is in site/src, and the scripts that listen to it and measure it are in test/.
 
 - rules/ has the game and its physics, with no vars or views. Begin at show.stet. deliveries.stet keeps track of the pieces, critics.stet gives the marks, conductor.stet turns the page's frames into the show's ticks, and hearing.stet decides when lost sound pauses it.
-- paint/ draws the stage, and press/ makes the newspaper.
+- paint/ draws the stage, and press/ makes the newspaper. The style sheet marks the clearing beside it, and camera.stet fits the furniture into that.
 - play.stet holds the state. stage.stet has the frame loop and the pointer, and app.stet puts the views together.
 - voices.stet turns the rules' cues into notes, which speaker.stet plays.
 
