@@ -7,7 +7,7 @@ const test = (title, input) => cases.push({ title, body: playShow, input })
 
 // A move is a count and a place to set the piece down. The whole fall is watched in the first
 // window, and the result is looked at in each of them.
-async function playShow({ kind, seed, moves, score, story, windows }) {
+async function playShow({ kind, seed, moves, score, story = [], windows }) {
   const printed = []
   spyOn(CanvasRenderingContext2D, "fillText", (pen, text) => pen.canvas.isConnected || printed.push(text))
 
@@ -43,7 +43,8 @@ async function playShow({ kind, seed, moves, score, story, windows }) {
   for (; !isOver(); await frame(120)) await expectAllInView()
   await expectAllInView()
   expect(!score || textOf(".result .height") === score, `${score}, but got ${textOf(".result .height")}`)
-  expect(!story || printed.join(" ").includes(story), `to read "${story}" in "${printed.join(" ")}"`)
+  const page = printed.join(" ")
+  for (const words of story) expect(page.includes(words), `to read "${words}" in "${page}"`)
 
   // The camera closes in once the critics' line has gone.
   await wait(3)
@@ -54,7 +55,10 @@ async function playShow({ kind, seed, moves, score, story, windows }) {
 }
 
 // These seeds are named for their first pieces.
-const [trunkPianoTableChair, pianoTable] = [9, 23]
+const [trunkPianoTableChair, pianoTable, tableFirst] = [9, 23, 0]
+
+// A multiple of three picks the first of each set of headlines.
+const pianoAndFirstHeadlines = 12
 
 for (const [drum, x] of [["two", -2], ["six", 2]]) {
   test(`four pieces on the ${drum}-drum, the five drums and the front page can all be seen`, {
@@ -95,8 +99,29 @@ for (const [fate, move, story] of [
   ["falls", [10.5, 9], "The orchestra pit had already taken delivery of 1."],
 ]) {
   test(`of a table that ${fate}, the front page says: ${story}`, {
-    kind: "Rehearsal", seed: pianoTable, moves: [[0, 0], move], score: "1.15 m", story, windows: [[1200, 705]],
+    kind: "Rehearsal", seed: pianoTable, moves: [[0, 0], move], score: "1.15 m", story: [story], windows: [[1200, 705]],
   })
 }
+
+test("of a lone piano, the front page counts one piece and names the drummer under it", {
+  kind: "Rehearsal",
+  seed: pianoAndFirstHeadlines,
+  moves: [[0, 0]],
+  story: ["LOCAL PIANO HOPS", "counted 1 piece of furniture in the air", "Drummer No. 4 played on under 77 kilos."],
+  windows: [[1200, 705]],
+})
+
+test("if the only piece fell, the front page reports a bare stage", {
+  kind: "Rehearsal",
+  seed: tableFirst,
+  moves: [[0, 9]],
+  story: [
+    "BAND PLAYS TO BARE STAGE",
+    "Five drums strike as one, and nothing goes up",
+    "The orchestra pit had already taken delivery of 1.",
+    "“Never sounded better,” said the band.",
+  ],
+  windows: [[1200, 705]],
+})
 
 await runCases(cases)

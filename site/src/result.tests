@@ -1,6 +1,6 @@
 import test_tabs { BrowserTab, becomes_true, css, wait }
 import ./helpers {
-  build_for_twelve, build_until_flash, click_at, color_at, open_hall, take_stage, text_of,
+  build_for_twelve, build_until_flash, click_at, color_at, loads, open_hall, take_stage, text_of,
 }
 
 with test_tabs
@@ -43,6 +43,26 @@ test "a tower that falls scores only what's left, and leaves a higher record as 
   expect not tab.is_visible("It stuck the landing.")
   expect tab.is_visible("House record: 1.45 m") and not tab.is_visible("A new house record!")
   expect tab.stored(:local, "best") == "145"
+}
+
+test "a score that equals the record isn't a new one, and an encore has the camera back in the middle" {
+  set_time_limit(4m)
+  tab = take_stage()
+  tab.resize(390, 664)
+  tab.store(:local, "best", "85")
+  tab.set_frame_rate(4)
+  tab.press("space")
+  wait(65s)
+  expect becomes_true(25s, () => tab.is_visible("Encore"))
+  expect text_of(tab, ".result .height") == "0.85 m"
+  expect tab.is_visible("House record: 0.85 m") and not tab.is_visible("A new house record!")
+  tab.click("Encore")
+  wait(500ms)
+  tab.tap(css(".stage"))
+  wait(500ms)
+
+  // The table's legs are on the three-drum and the five-drum.
+  expect loads(tab) == [0, 14, 0, 14, 0]
 }
 
 test "a record that can't be read is ignored" {

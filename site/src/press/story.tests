@@ -46,6 +46,17 @@ test "the reporter counts just as many pieces in the pit as were heard to crash 
   expect crashed >= 10 and on_the_way >= 10
 }
 
+test "the headline goes by the height, unless four pieces are in the pit and it's under 8 m" {
+  (in_pit, height, headline) = each(
+    (3, 399, "Local piano hops"),
+    (3, 400, "piano takes flight"),
+    (4, 399, "It's raining furniture"),
+    (4, 799, "It's raining furniture"),
+    (4, 800, "piano nears the moon"),
+  )
+  expect Facts { ..Facts(Show(0)), topmost: :piano, lost: in_pit, height }.headline() == headline
+}
+
 test "an empty stage still makes the paper" {
   expect Facts(Show(1)).headline() == "Band plays to bare stage"
 }
