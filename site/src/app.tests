@@ -11,6 +11,15 @@ test "the stage fills the window, with a red curtain at its side" {
   expect curtain.r > 2 * curtain.g
 }
 
+// camera.tests has the same two shapes.
+test "the placards are beside the stage just in a window that's wider than 5 by 4" {
+  tab = open_tab("/")
+  for (width, is_beside) in [(1000, false), (1001, true)] {
+    tab.resize(width, 800)
+    expect (tab.bounding_box(css(".stage")).height == 800.0) == is_beside
+  }
+}
+
 test "on a phone, nothing covers the stage or runs off the side" {
   tab = open_tab("/")
   tab.resize(360, 700)

@@ -5,6 +5,14 @@ test "a wide picture is fitted by its height, and a narrow one by its width" {
   expect Camera(300.0, 800.0, 5.55, 6.0).scale == 50.0
 }
 
+test "a picture that's wider than 5 by 4 keeps room for the placards" {
+  (width, breadth) = each((1000.0, 8.81), (1001.0, 10.5))
+  var framing = Framing()
+  framing.follow(Show(0), Viewport { width, height: 800.0 }, 0.0)
+  view = framing.camera.view()
+  expect (view.right - view.left).is_near(breadth, 0.01)
+}
+
 test "pixels and meters convert both ways" {
   camera = Camera { width: 1000.0, height: 800.0, scale: 100.0 }
   expect (camera.to_pixel(point(-2.0, 1.0)) - point(300.0, 455.0)).length() < 1e-9

@@ -1,9 +1,9 @@
 // The flash on sixty, and the front page that it makes.
 import browser
+import ./canvas { fit_to_screen }
 import ./play
 import ./press/front_page { print_front_page, print_stop_press }
 import ./press/story { Facts, printed_stars }
-import ./stage { fit_to_screen }
 import ./words { stars_out_of_four }
 
 // This is the front page at its full size.

@@ -1,9 +1,7 @@
 // The state of the game, and everything that can change it.
-import page { Rect }
-import ./camera { Camera, reach_of }
+import ./camera { Camera }
 import ./hand { Hand }
 import ./rules/conductor { Conductor, longest_frame_ms, seconds_to_strike }
-import ./rules/critics { Review }
 import ./rules/geometry { Point }
 import ./rules/hearing { Hearing }
 import ./rules/pile { ticks_per_second }
@@ -11,12 +9,6 @@ import ./rules/show { Cue, Show, ShowKind }
 import ./saved
 import ./speaker { Speaker }
 import ./voices { notes_for }
-
-const lowest_ceiling = 4.6
-const headroom = 2.7
-
-// This leaves room for the words above the critics' line.
-const target_headroom = 0.6
 
 // A hurried band plays this many times as fast, but always takes the last three counts slowly.
 const hurried_tempo = 3
@@ -32,9 +24,6 @@ pub var hand = Hand()
 var wants_hurry = false
 pub var withdrawals = 0
 pub var is_new_best = false
-pub var camera = Camera(1.0, 1.0, lowest_ceiling, 1.0)
-var ceiling = lowest_ceiling
-var reach = 0.0
 
 pub live phase = @show.phase()
 pub live is_opening_night = @show.kind == :opening_night
@@ -106,7 +95,7 @@ pub fn extend() {
   if @can_extend { @show.extend() }
 }
 
-pub fn aim(pixel: Point) { @hand.follow(pixel, @camera) }
+pub fn aim(pixel: Point, camera: Camera) { @hand.follow(pixel, camera) }
 pub fn stop_aiming() { @hand.stop_following() }
 pub fn press_arrow(direction: Point) { @hand.press_arrow(direction) }
 pub fn release_arrow(direction: Point) { @hand.release_arrow(direction) }
@@ -123,16 +112,13 @@ pub fn place() {
   @hand.let_go(landing.position.y, max(landing.bounds.top, F64(@show.height) / 100.0))
 }
 
-// Lets this much time pass, on a stage of this size in pixels. The clearing is the part of it that
-// the front page leaves free once it has moved aside.
-pub fn advance(ms: Size, width: F64, height: F64, clearing: Rect?) {
+// Plays a frame that took this long. The camera says where on the stage the pointer is.
+pub fn advance(ms: Size, camera: Camera) {
   played_ms = min(ms, longest_frame_ms)
-  seconds = F64(played_ms) / 1000.0
-  frame_tower(seconds, width, height, clearing)
   is_sound_steady = follow_sound()
   if not @is_running { return }
   if is_sound_steady { @hearing.play_for(played_ms) }
-  @hand.advance(seconds, @camera)
+  @hand.advance(F64(played_ms) / 1000.0, camera)
   for cue in @conductor.advance(edit @show, ms, @tick_rate) {
     // If the sound has only just come back, a cue may have fallen due without it. A wind-up is for
     // what's still to come.
@@ -147,35 +133,9 @@ pub fn advance(ms: Size, width: F64, height: F64, clearing: Rect?) {
       else => {}
     }
   }
-
-  // The critics' line may have just moved up, and this frame has to show it.
-  frame_tower(0.0, width, height, clearing)
 }
 
 fn sound(cue: Cue) {
   if saved.is_muted { return }
   for note in notes_for(cue, seconds_to_strike(@show, @tick_rate)) { Speaker.play(note) }
 }
-
-// The camera eases back as the tower grows. A wide window keeps room for a placard on each side.
-fn frame_tower(seconds: F64, width: F64, height: F64, clearing: Rect?) {
-  var wanted = max(F64(@show.height) / 100.0 + headroom, lowest_ceiling), least = 0.0
-  if @show.next_review() is some(review) {
-    // While one mark is being settled, the camera starts to make room for the next target.
-    wanted = max(wanted, ceiling_for(Review.all.first_where(it => it.count > @count) else review))
-    least = ceiling_for(review)
-  }
-
-  easing = 1.0 - (-3.0 * seconds).exp()
-  @ceiling = max(@ceiling + (wanted - @ceiling) * easing, least)
-  @camera = Camera(width, height, @ceiling, if width > height * 1.25 { 10.5 } else { 5.5 })
-
-  // The camera keeps up with furniture that spreads, and only eases in after it.
-  spread = reach_of(@show.pile.bodies)
-  @reach = max(@reach + (spread - @reach) * easing, spread)
-  if @phase is :falling | :over and clearing is some(free) {
-    @camera = @camera.between(free.x, free.x + free.width, @reach)
-  }
-}
-
-fn ceiling_for(review: Review) -> F64 { F64(review.target) / 100.0 + target_headroom }

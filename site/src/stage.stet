@@ -1,12 +1,9 @@
 // The canvas that the show is painted on, and the pointer that plays on it.
 import browser
-import page
+import ./frames
 import ./keys
-import ./paint/scene { paint_poster, paint_show }
 import ./play
-import ./poster { poster_tower }
 import ./rules/geometry { Point, point }
-import ./saved
 
 // A piece is held this many pixels above a finger, which would otherwise hide it.
 const finger_clearance = 60.0
@@ -74,7 +71,7 @@ pub view Stage() {
     role="application"
     aria-label="The stage"
     tabindex="0"
-    on.mount={await animate(element)}
+    on.mount={await frames.animate(element)}
     on.mousedown={if is_right_click(event) { play.turn() }}
     on.pointerdown={press(event)}
     on.pointermove={if @pressed is none or @pressed == event.id { aim(event) }}
@@ -97,35 +94,6 @@ fn is_right_click(event: PointerEvent) -> Bool {
 fn in_window(event: PointerEvent) -> Point { point(event.client_x, event.client_y) }
 
 fn aim(event: PointerEvent) {
-  play.aim(point(event.x, if event.touch { event.y - finger_clearance } else { event.y }))
-}
-
-fn animate(canvas: HTMLCanvasElement) {
-  pen = canvas.get_context("2d", alpha: false) else return
-  tower = poster_tower()
-  var last_frame = await next_frame_ms()
-  loop {
-    now = await next_frame_ms()
-    (width, height) = fit_to_screen(canvas)
-    play.advance(max(now - last_frame, 0), width, height, page.rect(".clearing"))
-    last_frame = now
-    if play.mode == :poster {
-      paint_poster(pen, play.camera, tower)
-    } else {
-      paint_show(pen, play.camera, play.show, play.hand, saved.best(play.show.kind))
-    }
-  }
-}
-
-// Rounding the clock, and not each frame's length, keeps the count from drifting.
-fn next_frame_ms() -> Int { (await Window.next_frame()).round().to_int_clamped() }
-
-// Gives the canvas one pixel for each of the screen's, and returns its size in CSS pixels.
-pub fn fit_to_screen(canvas: HTMLCanvasElement) -> (F64, F64) {
-  (width, height) = (F64(max(canvas.client_width, 1)), F64(max(canvas.client_height, 1)))
-  density = min(window.device_pixel_ratio, 2.0)
-  (across, down) = ((width * density).to_int_clamped(), (height * density).to_int_clamped())
-  if canvas.width != across { canvas.width = across }
-  if canvas.height != down { canvas.height = down }
-  (width, height)
+  y = if event.touch { event.y - finger_clearance } else { event.y }
+  play.aim(point(event.x, y), frames.framing.camera)
 }
