@@ -14,6 +14,12 @@
 }
 
 .hall {
+  /* Where the paper is once it has moved aside, and the result. The clearing lies between them. */
+  --paper-middle: 14vw;
+  --paper-width: min(56vh, 25vw);
+  --result-margin: 3em;
+  --result-width: 16em;
+
   position: fixed;
   inset: 0;
   overflow: hidden;
@@ -153,7 +159,7 @@ dialog.placard > * { margin: 0 }
 .star.earned svg { color: var(--red); fill: var(--brass) }
 .placard .mark { min-height: 1lh; color: var(--red); font-weight: bold }
 
-.result { position: absolute; top: 42%; right: 3em; width: 16em; translate: 0 -50% }
+.result { position: absolute; top: 42%; right: var(--result-margin); width: var(--result-width); translate: 0 -50% }
 .result .height { font-size: 3.6em }
 .result .verdict { font-size: 1.15em; font-style: italic }
 
@@ -178,8 +184,6 @@ dialog.placard > * { margin: 0 }
   transition: all 0.35s ease-out;
 }
 
-.hall { --paper-middle: 14vw; --paper-width: min(56vh, 25vw) }
-
 .newspaper.aside {
   top: 42%;
   left: var(--paper-middle);
@@ -192,7 +196,7 @@ dialog.placard > * { margin: 0 }
 .clearing {
   position: absolute;
   left: calc(var(--paper-middle) + 0.56 * var(--paper-width));
-  right: 19em;
+  right: calc(var(--result-margin) + var(--result-width));
   min-width: 4em;
 }
 
@@ -214,9 +218,17 @@ dialog.placard > * { margin: 0 }
   .flash, .newspaper { animation: none; transition: none }
 }
 
-/* An upright window has no room at the sides, so the placards go in a band above the stage. */
+/* An upright window has no room at the sides, so the placards go in a band above the stage.
+   The 5 / 4 has to match `upright_aspect` in camera.stet. */
 @media (max-aspect-ratio: 5 / 4) {
-  .hall { --row: 9.6em; --band: var(--row); font-size: clamp(12px, min(3.7vw, 1.9vh), 20px) }
+  .hall {
+    --row: 9.6em;
+    --band: var(--row);
+    --paper-middle: 17vw;
+    --paper-width: min(30vw, 0.68 * (100dvh - var(--band) - 2.6rem));
+    font-size: clamp(12px, min(3.7vw, 1.9vh), 20px);
+  }
+
   .hall.opening_night { --row: 10.6em; --band: 18.7em }
   .stage { top: var(--band); height: calc(100% - var(--band) - 2.6rem) }
   .placard { padding: 0.9em 1.1em }
@@ -284,7 +296,6 @@ dialog.placard > * { margin: 0 }
   .exits { grid-column: 1 / -1; grid-template-columns: auto auto auto }
   .result button { min-height: 0; padding: 0.4em; font-size: 1em }
 
-  .hall { --paper-middle: 17vw; --paper-width: min(30vw, 0.68 * (100dvh - var(--band) - 2.6rem)) }
   .newspaper.aside { top: calc(var(--band) + 0.76 * var(--paper-width)) }
   .clearing { right: 0 }
   .toolbar { right: 0; left: 0; justify-content: center }
