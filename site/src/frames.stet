@@ -6,8 +6,9 @@ import ./canvas { fit_to_screen }
 import ./paint/scene { paint_poster, paint_show }
 import ./play
 import ./poster { poster_tower }
-import ./rules/conductor { longest_frame_ms }
+import ./rules/conductor { seconds_played }
 import ./saved
+import ./sound
 
 pub var framing = Framing()
 
@@ -29,8 +30,9 @@ pub fn animate(stage: HTMLCanvasElement) {
 }
 
 fn advance(ms: Size, viewport: Viewport) {
-  @framing.follow(play.show, viewport, F64(min(ms, longest_frame_ms)) / 1000.0)
-  play.advance(ms, @framing.camera)
+  @framing.follow(play.show, viewport, seconds_played(ms))
+  is_sound_steady = sound.listen(ms)
+  play.advance(ms, @framing.camera, is_sound_steady)
 
   // The critics' line may have just moved up, and this frame has to show it.
   @framing.follow(play.show, viewport, 0.0)

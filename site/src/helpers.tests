@@ -69,5 +69,6 @@ pub fn build_for_twelve(tab: BrowserTab) {
 
 // The kilograms on each drum, from left to right.
 pub fn loads(tab: BrowserTab) -> List<Int> {
-  tab.texts(css(".loads li")).map(it => it.words().list()[2].to_int() else panic("a load is a number"))
+  tab.texts(css(".loads li"))
+    .map(it => it.words().list()[2].to_int() else panic("a load is a number"))
 }

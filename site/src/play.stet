@@ -1,9 +1,8 @@
 // The state of the game, and everything that can change it.
 import ./camera { Camera }
 import ./hand { Hand }
-import ./rules/conductor { Conductor, longest_frame_ms, seconds_to_strike }
+import ./rules/conductor { Conductor, seconds_played, seconds_to_strike }
 import ./rules/geometry { Point }
-import ./rules/hearing { Hearing }
 import ./rules/pile { ticks_per_second }
 import ./rules/show { Cue, Show, ShowKind }
 import ./saved
@@ -19,11 +18,12 @@ pub type Mode = poster | playing | paused
 pub var mode = Mode.poster
 pub var show = Show(0)
 var conductor = Conductor()
-var hearing = Hearing()
 pub var hand = Hand()
 var wants_hurry = false
-pub var withdrawals = 0
 pub var is_new_best = false
+
+// The number itself means nothing. It changes as a piece is withdrawn, which calls off any drag.
+pub var withdrawals = 0
 
 pub live phase = @show.phase()
 pub live is_opening_night = @show.kind == :opening_night
@@ -41,23 +41,13 @@ live tick_rate = ticks_per_second * (if @is_hurried { hurried_tempo } else { 1 }
 task repeat_wind_up {
   restart on @mode, @tick_rate, saved.is_muted
 
-  @conductor.interrupt()
+  interrupt()
 }
 
-// Notices what the browser has done to the sound, and returns whether that's unchanged. A button
-// that makes the sound wanted calls this first, so that an earlier loss doesn't pause the show.
-fn follow_sound() -> Bool {
-  stretch = Speaker.stretch()
-  if stretch == @hearing.stretch { return true }
-  is_wanted = @is_running and not saved.is_muted
-  if @hearing.notice(stretch, is_wanted) { pause() }
-  if stretch is not none and is_wanted { @conductor.interrupt() }
-  false
-}
+// Has any wind-up that's under way given again.
+pub fn interrupt() { @conductor.interrupt() }
 
 pub fn start(kind: ShowKind) {
-  _ = follow_sound()
-  Speaker.switch_on()
   @show = Show(Random.below(1_000_000), kind: kind)
   @conductor = Conductor()
   @hand = Hand()
@@ -76,15 +66,7 @@ pub fn pause() {
 }
 
 pub fn resume() {
-  _ = follow_sound()
-  Speaker.switch_on()
   if @mode == :paused { @mode = :playing }
-}
-
-pub fn toggle_sound() {
-  _ = follow_sound()
-  if saved.is_muted { Speaker.switch_on() }
-  saved.toggle_sound()
 }
 
 pub fn toggle_hurry() {
@@ -113,12 +95,9 @@ pub fn place() {
 }
 
 // Plays a frame that took this long. The camera says where on the stage the pointer is.
-pub fn advance(ms: Size, camera: Camera) {
-  played_ms = min(ms, longest_frame_ms)
-  is_sound_steady = follow_sound()
+pub fn advance(ms: Size, camera: Camera, is_sound_steady: Bool) {
   if not @is_running { return }
-  if is_sound_steady { @hearing.play_for(played_ms) }
-  @hand.advance(F64(played_ms) / 1000.0, camera)
+  @hand.advance(seconds_played(ms), camera)
   for cue in @conductor.advance(edit @show, ms, @tick_rate) {
     // If the sound has only just come back, a cue may have fallen due without it. A wind-up is for
     // what's still to come.

@@ -4,15 +4,18 @@ import ./keys
 import ./play
 import ./rules/show { ShowKind }
 import ./saved
+import ./sound
 import ./stage { focus_stage, note_interval_press }
 import ./words { meters, stars_out_of_four }
 
 pub fn raise_curtain(kind: ShowKind) {
+  sound.switch_on()
   play.start(kind)
   focus_stage()
 }
 
 fn carry_on() {
+  sound.switch_on()
   play.resume()
   focus_stage()
 }

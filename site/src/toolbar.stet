@@ -2,6 +2,7 @@
 import icons { Icon }
 import ./play
 import ./saved
+import ./sound
 import ./stage { focus_stage }
 
 pub view Toolbar() {
@@ -20,7 +21,7 @@ pub view Toolbar() {
       </Tool>
       <Tool on.use={play.pause()}><Icon name={icons.pause}/>"Pause"</Tool>
     }
-    <Tool on.use={play.toggle_sound()}>
+    <Tool on.use={sound.toggle_mute()}>
       if saved.is_muted {
         <Icon name={icons.volume_x}/>"Unmute"
       } else {

@@ -150,6 +150,9 @@ fn play(edit show: Show, ticks: Size, warning: Warning?, is_hurried: Bool) -> Li
   cues
 }
 
+// How far a frame of this length moves the hand and the camera on.
+pub fn seconds_played(ms: Size) -> F64 { F64(min(ms, longest_frame_ms)) / 1000.0 }
+
 // How long a wind-up that's sounded now has to swell, so that it's loudest as its strike lands.
 pub fn seconds_to_strike(show: Show, tempo: Tempo) -> F64 {
   max(F64(show.ticks_to_beat()) / F64(tempo), F64(least_warning_ms) / 1000.0)
