@@ -27,6 +27,7 @@ pub var withdrawals = 0
 
 pub live phase = @show.phase()
 pub live is_opening_night = @show.kind == :opening_night
+pub live has_deadlines = @is_opening_night and @phase == :building
 pub live count = @show.count()
 pub live is_under_way = @mode != :poster and @phase != :over
 pub live is_running = @is_under_way and @mode == :playing

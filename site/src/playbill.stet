@@ -2,10 +2,11 @@
 import widgets/dialog
 import ./keys
 import ./play
+import ./pointer
 import ./rules/show { ShowKind }
 import ./saved
 import ./sound
-import ./stage { focus_stage, note_interval_press }
+import ./stage { focus_stage }
 import ./words { meters, stars_out_of_four }
 
 pub fn raise_curtain(kind: ShowKind) {
@@ -73,7 +74,7 @@ pub view Interval() {
     class="placard"
     aria-label="Interval"
     on.close={carry_on()}
-    on.pointerdown={note_interval_press(event)}
+    on.pointerdown={pointer.press_on_card(event)}
     on.keydown={if keys.press_on_card(event) { carry_on() }}
   >
     <h2>"Interval"</h2>
