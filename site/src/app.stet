@@ -28,7 +28,7 @@ task pause_when_away {
 view Page() {
   <main
     class="hall light {play.mode.name} {play.phase.name} {play.show.kind.name}"
-    on.keydown={keys.press(event)}
+    on.keydown={keys.press_in_hall(event)}
     on.keyup={keys.release(event)}
   >
     <Stage/>

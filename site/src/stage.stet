@@ -22,7 +22,7 @@ pub view Stage() {
     on.pointercancel={pointer.cancel(event)}
     on.touchend={event.prevent_default()}
     on.contextmenu={event.prevent_default()}
-    on.keydown={keys.set_down(event)}
+    on.keydown={keys.press_on_stage(event)}
   ></canvas>
 }
 
