@@ -8,10 +8,11 @@ import ../words { meters }
 // What the reporter saw at the flash.
 pub data Facts {
   height: Int,
+  // These had their centers above the drumheads, as a hooked piece may.
   aloft: Int,
   // These had reached the pit, which a piece that was hanging or still falling had not.
-  lost: Int,
-  // A rehearsal has none. Elsewhere, a piece that fell may be back in the air.
+  in_pit: Int,
+  // These had fallen or been withdrawn, and hadn't come back. A rehearsal has no lost property.
   lost_property: Int?,
   topmost: Furniture?,
   most_laden: Drum,
@@ -27,7 +28,7 @@ pub fn Facts.new(show: Show) -> Facts {
   Facts {
     height: show.height_at_sixty,
     aloft: aloft.size,
-    lost: show.pile.bodies.count(body => body.is_lost()),
+    in_pit: show.pile.bodies.count(body => body.is_in_pit()),
     lost_property: if show.kind is :opening_night {
       some(show.deliveries.lost_property.size)
     } else {
@@ -44,7 +45,7 @@ pub fn Facts.headline(self) -> Text {
   piece = @topmost?.label else return "Band plays to bare stage"
   choices: List<Text> = if @height >= 800 {
     ["{piece} nears the moon", "Pilots warned of {piece}", "Roof fears for its life"]
-  } else if @lost >= 4 {
+  } else if @in_pit >= 4 {
     ["It's raining furniture", "Orchestra demands helmets", "{piece} survives ordeal"]
   } else if @height >= 400 {
     ["{piece} takes flight", "Household leaves Earth", "Gravity takes night off"]
@@ -63,21 +64,29 @@ pub fn Facts.summary(self) -> Text {
 pub fn Facts.paragraphs(self) -> List<Text> {
   [
     "On the stroke of sixty last night, witnesses counted {@aloft.with_noun("piece", "pieces")} of furniture in the air.",
-    if @lost_property == 0 {
-      "Lost property stood empty, and its clerk was said to be suspicious."
-    } else if @lost_property is some(pieces) {
-      "Lost property was holding {pieces}, to be called for."
-    } else if @lost == 0 {
-      "Nothing had fallen on the orchestra, who were said to be suspicious."
-    } else {
-      "The orchestra pit had already taken delivery of {@lost}."
-    },
+    if @lost_property is some(pieces) { lost_property_news(pieces) } else { pit_news(@in_pit) },
     if @heaviest_load == 0 {
       "“Never sounded better,” said the band."
     } else {
       "Drummer No. {@most_laden.period} played on under {@heaviest_load} kilos. “I could hardly hear myself,” he said."
     },
   ]
+}
+
+fn lost_property_news(pieces: Int) -> Text {
+  if pieces == 0 {
+    return "Lost property stood empty, and its clerk was said to be suspicious."
+  }
+
+  "Lost property was holding {pieces}, to be called for."
+}
+
+fn pit_news(pieces: Int) -> Text {
+  if pieces == 0 {
+    return "Nothing had fallen on the orchestra, who were said to be suspicious."
+  }
+
+  "The orchestra pit had already taken delivery of {pieces}."
 }
 
 // The critics have their say once an opening night's curtain has fallen.

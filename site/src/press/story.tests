@@ -4,7 +4,7 @@ import ../rules/geometry { point }
 import ../rules/helpers { place_on, play_to }
 import ../rules/show { Cue, Hold, ShowKind }
 
-test "the reporter notes what's in the air, what's on top and what was lost" {
+test "the reporter notes what's in the air, what's on top and what's in the pit" {
   // This delivery opens with the table, which is set down so far out that it falls.
   seed = List.filled_by(20, n => n).first_where(n => delivery(n)[..2] == [:dining_table, :piano])
   var show = Show(seed else panic("one order in six begins that way"))
@@ -15,7 +15,7 @@ test "the reporter notes what's in the air, what's on top and what was lost" {
 
   while show.phase() != :frozen { _ = show.tick() }
   facts = Facts(show)
-  expect (facts.height, facts.aloft, facts.lost) == (115 + 58, 2, 1)
+  expect (facts.height, facts.aloft, facts.in_pit) == (115 + 58, 2, 1)
   expect facts.topmost == :trunk and facts.most_laden == :three
   expect facts.summary().starts_with("1.73 m of furniture")
   expect facts.paragraphs()[0].contains("counted 2 pieces")
@@ -37,7 +37,7 @@ test "the reporter counts just as many pieces in the pit as were heard to crash 
 
     while show.phase() != :frozen { heard.append(show.tick()) }
     (facts, crashes) = (Facts(show), heard.count(cue => cue is :crash))
-    expect (seed, facts.lost) == (seed, crashes)
+    expect (seed, facts.in_pit) == (seed, crashes)
     expect facts.paragraphs()[1].starts_with("Nothing had fallen") == (crashes == 0)
     crashed += crashes
     on_the_way += show.pile.bodies.size - facts.aloft - crashes
@@ -54,7 +54,7 @@ test "the headline goes by the height, unless four pieces are in the pit and it'
     (4, 799, "It's raining furniture"),
     (4, 800, "piano nears the moon"),
   )
-  expect Facts { ..Facts(Show(0)), topmost: :piano, lost: in_pit, height }.headline() == headline
+  expect Facts { ..Facts(Show(0)), topmost: :piano, in_pit, height }.headline() == headline
 }
 
 test "an empty stage still makes the paper" {
@@ -69,7 +69,7 @@ test "the verdict compares the heights before and after the leap" {
   expect verdict(100, 140) == "It landed taller!"
 }
 
-test "on an opening night, a piece that fell and came back isn't reported as lost" {
+test "on an opening night, a piece that fell and came back isn't reported in lost property" {
   var show = Show.with_order([:dining_table], :opening_night)
   show.place(Hold { at: point(2.5, 9.0) })
   while show.count() < 46 { _ = show.tick() }

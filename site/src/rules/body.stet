@@ -37,8 +37,8 @@ pub fn Body.move_by(edit self, shift: Point, turn: F64 = 0.0) {
   @bounds = bounds_of(@parts)
 }
 
-// Whether it has fallen off the stage and out of sight, where it takes no further part.
-pub fn Body.is_lost(self) -> Bool { @bounds.top < -pit_depth }
+// Whether it has fallen out of sight into the orchestra pit, where it takes no further part.
+pub fn Body.is_in_pit(self) -> Bool { @bounds.top < -pit_depth }
 
 pub fn Body.velocity_at(self, spot: Point) -> Point {
   @motion.velocity + (spot - @position).perpendicular() * @motion.spin

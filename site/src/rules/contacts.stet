@@ -64,7 +64,7 @@ pub fn find_contacts(bodies: [Body]) -> List<Contact> {
 
   var found = List<Contact>()
   for index, body in bodies {
-    if body.is_lost() { continue }
+    if body.is_in_pit() { continue }
     for drum in Drum.all {
       for part in body.parts {
         add_contacts(edit found, index, part, :drum(drum), drum_shells[Int(drum)])
@@ -72,7 +72,7 @@ pub fn find_contacts(bodies: [Body]) -> List<Contact> {
     }
 
     for other_index, other in bodies[..index] {
-      if other.is_lost() or not body.bounds.is_within(lookahead, other.bounds) { continue }
+      if other.is_in_pit() or not body.bounds.is_within(lookahead, other.bounds) { continue }
       for part in body.parts {
         for other_part in other.parts {
           add_contacts(edit found, index, part, :piece(other_index), other_part)

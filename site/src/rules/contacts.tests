@@ -48,7 +48,7 @@ fn is_on_outline(spot: Point, parts: [Polygon]) -> Bool {
 
 test "in a heap, pieces touch only where their outlines meet, and none sinks into another" {
   set_time_limit(120s)
-  bodies = heap(each(0..40)).bodies.filter(body => not body.is_lost())
+  bodies = heap(each(0..40)).bodies.filter(body => not body.is_in_pit())
   for contact in find_contacts(bodies).filter(contact => contact.gap <= touching_gap) {
     expect is_on_outline(contact.at, bodies[contact.piece].parts)
     expect match contact.against {

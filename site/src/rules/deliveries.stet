@@ -192,7 +192,7 @@ pub fn Deliveries.advance(edit self, tick: Int, in_pit: [Bool]) -> Change? {
   claim (result == :handover) == (@hand_tick == tick and not @waiting.is_empty())
 
   is_overdue = @waiting.first()?.deadline == tick
-  @collect_lost(is_overdue, in_pit)
+  @collect_lost_property(is_overdue, in_pit)
   if is_overdue { @hand_tick = tick + ticks_per_count }
   if tick % ticks_per_count == 0 { @deliver(tick / ticks_per_count) }
   if is_overdue { return :withdrawal }
@@ -200,7 +200,7 @@ pub fn Deliveries.advance(edit self, tick: Int, in_pit: [Bool]) -> Change? {
 }
 
 // Lost property takes in the pieces that are in the pit, and the one in hand if it's overdue.
-fn Deliveries.collect_lost(edit self, is_overdue: Bool, in_pit: [Bool]) {
+fn Deliveries.collect_lost_property(edit self, is_overdue: Bool, in_pit: [Bool]) {
   proved require not (is_overdue and @waiting.is_empty())
   claim @pieces == old @pieces and @to_come == old @to_come and @hand_tick == old @hand_tick
   claim @waiting == old @waiting[Int(is_overdue)..] and @extensions_left == old @extensions_left

@@ -276,7 +276,7 @@ fn expect_each_piece_in_one_place(show: Show) {
   everywhere = books.to_come + books.waiting.map(it => it.piece) + placed + books.lost_property
   expect everywhere.sorted_by(piece => piece.number) == books.pieces and books.pieces.size == 13
   expect placed.map(piece => piece.kind)
-    == show.pile.bodies.filter(body => not body.is_lost()).map(body => body.kind)
+    == show.pile.bodies.filter(body => not body.is_in_pit()).map(body => body.kind)
 }
 
 test "in a careless show, no piece is doubled or vanishes, and the forecast comes true" {

@@ -29,7 +29,7 @@ pub fn Pile.new() -> Pile { Pile {} }
 
 pub fn Pile.add(edit self, take body: Body) { @bodies.push(body) }
 
-pub fn is_at_rest(body: Body) -> Bool { body.calm_ticks >= ticks_to_rest or body.is_lost() }
+pub fn is_at_rest(body: Body) -> Bool { body.calm_ticks >= ticks_to_rest or body.is_in_pit() }
 
 pub fn Pile.is_still(self) -> Bool { @bodies.all(is_at_rest) }
 

@@ -58,10 +58,10 @@ test "a ladder holds up a piano that's eight times its weight" {
   expect (pile.bodies[1].position - point(0.1, 2.575)).length() < 0.003
 }
 
-test "a piece that misses the drums is lost" {
+test "a piece that misses the drums ends up in the pit" {
   var pile = pile_of([(:chair, 4.0, 1.0)])
   run(edit pile, 480)
-  expect pile.bodies[0].is_lost() and pile.is_still()
+  expect pile.bodies[0].is_in_pit() and pile.is_still()
 }
 
 test "a column of six ladders comes to rest without swaying" {

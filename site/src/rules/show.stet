@@ -313,7 +313,7 @@ pub fn Show.tick(edit self) -> List<Cue> {
   if phase is not :frozen { cues = step_aloud(edit @pile) }
   prove not cues.has(:hand(:handover))
   if @kind is :opening_night {
-    in_pit = @pile.bodies.map(body => body.is_lost())
+    in_pit = @pile.bodies.map(body => body.is_in_pit())
     if @deliveries.advance(@ticks, in_pit) is some(change) { cues.push(:hand(change)) }
   }
 
@@ -357,13 +357,13 @@ fn Show.read_gauges(edit self) {
 
 // Steps the pile, and reports the pieces that stopped suddenly or reached the orchestra pit.
 fn step_aloud(edit pile: Pile) -> List<Cue> {
-  before = pile.bodies.map(body => (body.motion.velocity, body.is_lost()))
+  before = pile.bodies.map(body => (body.motion.velocity, body.is_in_pit()))
   pile.step()
   var cues = List<Cue>()
   for index, body in pile.bodies {
-    (velocity, was_lost) = before[index]
+    (velocity, was_in_pit) = before[index]
     if (body.motion.velocity - velocity).length() > 1.2 { cues.push(:knock(body.kind)) }
-    if body.is_lost() and not was_lost { cues.push(:crash) }
+    if body.is_in_pit() and not was_in_pit { cues.push(:crash) }
   }
 
   cues

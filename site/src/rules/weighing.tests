@@ -31,7 +31,7 @@ test "once the furniture is at rest, the drums carry all its weight" (
   pieces: [(Furniture, i8); 6],
 ) {
   pile = settled(pieces.map(((kind, x)) => (kind, F64(x) / 90.0)))
-  total = pile.bodies.filter(body => not body.is_lost()).sum(body => body.kind.kilograms)
+  total = pile.bodies.filter(body => not body.is_in_pit()).sum(body => body.kind.kilograms)
 
   // Each of the five loads is rounded by up to half a kilogram.
   expect (weigh(pile.bodies).sum(load => Int(load)) - total).abs() <= 2
