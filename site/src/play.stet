@@ -3,8 +3,8 @@ import ./camera { Camera }
 import ./hand { Hand }
 import ./rules/conductor { Conductor, seconds_played, seconds_to_strike }
 import ./rules/geometry { Point }
-import ./rules/pile { ticks_per_second }
 import ./rules/show { Cue, Show, ShowKind }
+import ./rules/ticks { ticks_per_second }
 import ./saved
 import ./speaker { Speaker }
 import ./voices { notes_for }

@@ -1,7 +1,8 @@
 // What the page says about the count and the tower.
 import ./rules/critics { Mark, Review, Stars }
 import ./rules/drums { Drum, last_count, striking_on }
-import ./rules/show { Phase, ticks_per_count }
+import ./rules/show { Phase }
+import ./rules/ticks { ticks_per_count }
 
 pub fn meters(centimeters: Int) -> Text {
   "{centimeters / 100}.{(centimeters % 100).zero_pad(2)} m"

@@ -10,7 +10,8 @@ import ../pulse { pulses_at }
 import ../rules/body { Body }
 import ../rules/geometry { Bounds, point }
 import ../rules/jolt { Beat }
-import ../rules/show { Show, ticks_per_count }
+import ../rules/show { Show }
+import ../rules/ticks { ticks_per_count }
 import ../rules/weighing { weigh }
 import ../words { counts, demand }
 

@@ -1,6 +1,7 @@
 // Turns the page's frames, however uneven, into the show's ticks. The page sounds all of a frame's
 // cues at once, so half a count of ticks isn't enough to keep a wind-up and its strike apart.
-import ./show { Cue, Show, is_strike, ticks_per_count, wind_up_ticks }
+import ./show { Cue, Show, is_strike, wind_up_ticks }
+import ./ticks { ticks_per_count }
 
 // A strike waits until its wind-up has been seen and heard for this long. That's less than a
 // hurried wind-up takes, so at any usual frame rate nothing waits.

@@ -1,7 +1,10 @@
 // Where each piece of furniture is, from before it arrives until the show is over.
+//
+// Claims and spec functions give the timetable's numbers bare, as a check on the constants below.
+// They always call the length of a count `ticks_per_count`, which has its own check in ticks.stet.
 import ./drums { last_count }
 import ./furniture { Furniture }
-import ./show { ticks_per_count }
+import ./ticks { ticks_per_count }
 
 // On an opening night, every piece but the first arrives on one of these.
 pub const arrival_counts: List<Int> = [1, 7, 11, 13, 17, 19, 23, 29, 31, 37, 41, 43]
@@ -111,12 +114,14 @@ pub fn Deliveries.set_down(edit self, tick: Int, body: Int) {
 // Whether a piece can be kept until this deadline, and still leave a whole count in hand to each
 // that's behind it or may yet arrive.
 pub spec fn Deliveries.has_room_for(self, deadline: Int, tick: Int) -> Bool {
-  deadline <= 59 * 240
+  deadline <= 59 * ticks_per_count
     and (every index in 1..@waiting.size {
-      @waiting[index].deadline is some(next) and deadline + 2 * 240 <= next
+      @waiting[index].deadline is some(next) and deadline + 2 * ticks_per_count <= next
     })
     and every count in 0..60 {
-      if is_turn(count) and count * 240 > tick { deadline + 2 * 240 <= (count + 6) * 240 }
+      if is_turn(count) and count * ticks_per_count > tick {
+        deadline + 2 * ticks_per_count <= (count + 6) * ticks_per_count
+      }
     }
 }
 
@@ -125,7 +130,7 @@ pub fn Deliveries.can_extend(self, tick: Int) -> Bool {
     result
       == (@extensions_left > 0
         and @in_hand(tick)?.deadline is some(end)
-        and @has_room_for(end + 2 * 240, tick))
+        and @has_room_for(end + 2 * ticks_per_count, tick))
   }
 
   deadline = @in_hand(tick)?.deadline else return false
@@ -154,7 +159,7 @@ pub fn Deliveries.extend(edit self, tick: Int) {
   claim if old @can_extend(tick) {
     old @in_hand(tick) is some(held)
       and held.deadline is some(end)
-      and @in_hand(tick) == Arrival { piece: held.piece, deadline: end + 2 * 240 }
+      and @in_hand(tick) == Arrival { piece: held.piece, deadline: end + 2 * ticks_per_count }
       and @waiting[1..] == old @waiting[1..]
       and @extensions_left == old @extensions_left - 1
   }
@@ -240,9 +245,13 @@ fn Deliveries.deliver(edit self, count: Int) {
   claim @pieces == old @pieces and @on_stage == old @on_stage
   claim @extensions_left == old @extensions_left
   claim if due is some(piece) {
-    @waiting == old @waiting + [Arrival { piece, deadline: (count + 6) * 240 }]
+    @waiting == old @waiting + [Arrival { piece, deadline: (count + 6) * ticks_per_count }]
       and @hand_tick
-        == if old @waiting.is_empty() { max(old @hand_tick, count * 240) } else { old @hand_tick }
+        == if old @waiting.is_empty() {
+          max(old @hand_tick, count * ticks_per_count)
+        } else {
+          old @hand_tick
+        }
   } else {
     identical(self, old self)
   }

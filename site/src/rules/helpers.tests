@@ -4,8 +4,9 @@ import ./body { Body, Motion }
 import ./furniture { Furniture, delivery }
 import ./geometry { point }
 import ./lowering { set_down, stacked }
-import ./pile { Pile, ticks_per_second }
+import ./pile { Pile }
 import ./show { Cue, Hold, Show }
+import ./ticks { ticks_per_second }
 
 // Stacks the pieces all at once, and expects whatever happens next to be over in half a minute.
 pub fn settled(pieces: [(Furniture, F64)]) -> Pile {

@@ -4,8 +4,8 @@ import ./contacts { Contact, bearing_contacts, find_contacts, touching_gap }
 import ./jolt { Beat, is_spared, jolts }
 import ./solver { solve }
 import ./stacks { spread, stands_apart }
+import ./ticks { ticks_per_second }
 
-pub const ticks_per_second = 240
 const tick_seconds = 1.0 / F64(ticks_per_second)
 const gravity = 9.8
 

@@ -1,4 +1,7 @@
 // One performance, from the first piece to the final measurement.
+//
+// A claim gives the rules' own numbers bare, such as three extensions of two counts, as a check on
+// the constants that the code uses. It always calls the length of a count `ticks_per_count`.
 import math { pi }
 import ./body { Body, Motion }
 import ./contacts { bearing_contacts }
@@ -9,10 +12,9 @@ import ./furniture { Furniture, delivery }
 import ./geometry { Point, point }
 import ./jolt { Beat, is_spared }
 import ./lowering { set_down }
-import ./pile { Pile, is_unchanged, is_undisturbed, ticks_per_second }
+import ./pile { Pile, is_unchanged, is_undisturbed }
+import ./ticks { ticks_per_count, ticks_per_second }
 import ./weighing { standing_height, weigh }
-
-pub const ticks_per_count = ticks_per_second
 
 // This long before a beat, the drummers can be heard winding up for it.
 pub const wind_up_ticks = ticks_per_count / 2
@@ -165,7 +167,7 @@ pub fn Show.can_extend(self) -> Bool {
     result
       == (@deliveries.extensions_left > 0
         and @ticks_left() is some(left)
-        and @deliveries.has_room_for(@ticks + left + 2 * 240, @ticks))
+        and @deliveries.has_room_for(@ticks + left + 2 * ticks_per_count, @ticks))
   }
 
   @kind is :opening_night and @deliveries.can_extend(@ticks)
@@ -180,7 +182,7 @@ pub fn Show.extend(edit self) {
     @kind is :opening_night
       and @in_hand() == old @in_hand()
       and old @ticks_left() is some(left)
-      and @ticks_left() == left + 2 * 240
+      and @ticks_left() == left + 2 * ticks_per_count
       and @deliveries.extensions_left == old @deliveries.extensions_left - 1
   }
 

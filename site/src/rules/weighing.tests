@@ -3,7 +3,8 @@ import ./furniture { Furniture }
 import ./geometry { point }
 import ./helpers { settled }
 import ./lowering { set_down, stacked }
-import ./pile { Pile, ticks_per_second }
+import ./pile { Pile }
+import ./ticks { ticks_per_second }
 
 test "a trunk weighs on the drum that it's on, or on both if it's across a seam" {
   expect weigh([]) == [0, 0, 0, 0, 0]
