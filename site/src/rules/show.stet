@@ -16,6 +16,8 @@ import ./pile { Pile, is_unchanged, is_undisturbed }
 import ./ticks { ticks_per_count, ticks_per_second }
 import ./weighing { standing_height, weigh }
 
+part specs/show
+
 // This long before a beat, the drummers can be heard winding up for it.
 pub const wind_up_ticks = ticks_per_count / 2
 
@@ -189,136 +191,39 @@ pub fn Show.extend(edit self) {
   if @can_extend() { @deliveries.extend(@ticks) }
 }
 
-pub spec fn is_strike(tick: Int) -> Bool {
-  tick % ticks_per_count == 0
-    and 0 < tick <= finale_tick
-    and any drum: Drum { tick / ticks_per_count % drum.period == 0 }
-}
-
-spec fn escapes_strike(stack: [Bool], tick: Int, bodies: [Body]) -> Bool {
-  not is_strike(tick)
-    or is_spared(stack, Beat { count: tick / ticks_per_count }, bearing_contacts(bodies))
-}
-
-// A wind-up comes half a count before its beat, and there's neither for any count but 1 to 60.
-spec fn is_on_time(cue: Cue, tick: Int) -> Bool {
-  match cue {
-    :wind_up(beat) => 1 <= beat.count <= 60 and beat.count * ticks_per_count == tick + wind_up_ticks
-    :beat(beat) => 1 <= beat.count <= 60 and beat.count * ticks_per_count == tick
-    else => true
-  }
-}
-
+// Moves the show on by one tick, and returns what there is to see and hear.
 pub fn Show.tick(edit self) -> List<Cue> {
-  // There are no hidden shoves: furniture at rest is changed by nothing but a strike.
-  claim if old @pile.is_still() and not is_strike(@ticks) { identical(@pile, old @pile) }
+  // specs/show.stet spells out each of these, in the same order.
+  claim keeps_the_count(old self, self, result)
+  claim announces_each_strike(old self, self, result)
+  claim announces_nothing_else(self, result)
 
-  // That goes for each stack by itself, whatever the other stacks and the other drums are doing.
-  spec stepped = old @pile.stepped()
-  claim every stack: List<Bool> {
-    if is_undisturbed(stack, old @pile.bodies) and escapes_strike(stack, @ticks, stepped.bodies) {
-      is_unchanged(stack, old @pile.bodies, @pile.bodies)
-    }
-  }
+  claim jolts_only_by_its_beat(old self, self, result)
+  claim leaves_a_still_pile_alone(old self, self)
+  claim leaves_each_resting_stack_alone(old self, self)
 
-  // No tick is skipped, and every strike is announced half a count ahead and again as it lands.
-  spec is_running = old @phase() is not :ready | :over
-  claim @ticks == old @ticks + (if is_running { 1 } else { 0 })
-  claim @pile.bodies.size == old @pile.bodies.size
-  claim if is_running and is_strike(@ticks + wind_up_ticks) {
-    any cue in result {
-      cue is :wind_up(beat) and beat.count * ticks_per_count == @ticks + wind_up_ticks
-    }
-  }
+  claim keeps_the_pieces(old self, self)
+  claim hands_over_with_a_whole_count(old self, self, result)
+  claim withdraws_just_on_the_deadline(old self, self, result)
 
-  claim if is_running and is_strike(@ticks) {
-    any cue in result {
-      cue is :beat(beat) and beat.count * ticks_per_count == @ticks
-    }
-  }
-
-  // Nothing else is announced, and a beat reports the loads that are on the drums as it lands.
-  claim every cue in result { is_on_time(cue, @ticks) }
-  claim every cue in result {
-    if cue is :wind_up(beat) | :beat(beat) { beat.loads == @loads }
-  }
-
-  // The furniture is jolted once, by the very beat that's heard and drawn, and otherwise not at
-  // all.
-  claim every cue in result {
-    if cue is :beat(beat) {
-      beat.loads == weigh(stepped.bodies)
-        and beat == @last_beat
-        and identical(@pile, stepped.jolted(beat))
-    }
-  }
-
-  claim if not result.any(cue => cue is :beat(_)) {
-    identical(@pile, if old @phase() is :ready | :frozen | :over { old @pile } else { stepped })
-  }
-
-  // The score is the height that's standing as the curtain falls, and it falls only once.
-  claim result.has(:curtain) == (@is_over and not old @is_over)
-  claim if result.has(:curtain) { @height == standing_height(@pile.bodies) }
-  claim if not is_running { identical(self, old self) and result.is_empty() }
-
-  // A piece that comes to hand on an opening night has a whole count or more left. It then stays
-  // until that time is up, and no piece is withdrawn that wasn't in hand.
-  claim result.has(:hand(:handover)) == (is_running and @is_handing_over())
-  claim if old @in_hand() is none and @in_hand() is not none and @kind is :opening_night {
-    result.has(:hand(:handover)) and @ticks_left() is some(left) and left >= ticks_per_count
-  }
-
-  claim if is_running and @kind is :opening_night and old @in_hand() is not none {
-    old @ticks_left() is some(left)
-      and if left == 1 {
-        result.has(:hand(:withdrawal))
-      } else {
-        @in_hand() == old @in_hand() and @ticks_left() == left - 1
-      }
-  }
-
-  claim if result.has(:hand(:withdrawal)) { old @in_hand() is not none and old @ticks_left() == 1 }
-
-  // No extension is spent or given back.
-  claim @deliveries.extensions_left == old @deliveries.extensions_left
-
-  // No star is taken back, and a rehearsal has no arrivals, withdrawals or critics.
-  claim @kind == old @kind
-    and @deliveries.pieces == old @deliveries.pieces
-    and @critics.keeps(old @critics)
-  claim if @kind is :rehearsal { @deliveries == old @deliveries and @critics == old @critics }
-
-  // The critics read what's standing before the jolt, and lastly the score.
-  spec is_reviewed =
-    is_running and old @kind is :opening_night and old @critics.is_up_to(old @count())
-  spec is_reading = is_reviewed and (old @ticks + 1) % ticks_per_count == 0
-  claim if is_reviewed and not @is_over { @critics.is_up_to(@count()) }
-  claim if is_reading and @count() is 12 | 20 | 30 {
-    @critics.first_reading == standing_height(stepped.bodies)
-  }
-
-  claim if is_reading and @count() is 13 | 21 | 31 {
-    old @critics.first_reading is some(first)
-      and @critics.marks.last()?.height == min(first, standing_height(stepped.bodies))
-  }
-
-  claim if @ticks % ticks_per_count != 0 and not @is_over { @critics == old @critics }
-  claim if is_reviewed and @is_over {
-    @critics.marks.size == 4 and @critics.marks[3].height == @height
-  }
+  claim marks_what_is_standing(old self, self)
+  claim keeps_the_marks(old self, self)
+  claim scores_at_the_curtain(old self, self, result)
 
   phase = @phase()
   if phase is :ready | :over { return [] }
   @ticks += 1
   var cues = List<Cue>()
   if phase is not :frozen { cues = step_aloud(edit @pile) }
+
+  // Only the deliveries hand a piece over, so the cues of the physics can be ruled out.
   prove not cues.has(:hand(:handover))
   if @kind is :opening_night {
     in_pit = @pile.bodies.map(body => body.is_in_pit())
     if @deliveries.advance(@ticks, in_pit) is some(change) { cues.push(:hand(change)) }
   }
 
+  // Nothing below changes the hand. Settling the handover here spares the prover a long search.
   prove cues.has(:hand(:handover)) == @is_handing_over()
   if phase is :building { cues.append(@keep_time()) }
   if @ticks == flash_tick { cues.push(:flash) }
