@@ -1,19 +1,14 @@
 import random
 import ../rules/furniture { delivery }
-import ../rules/geometry { point }
-import ../rules/helpers { place_on, play_to }
-import ../rules/show { Cue, Hold, ShowKind }
+import ../rules/helpers { place_on, play_to, play_to_phase }
+import ../rules/show { Cue, ShowKind }
 
 test "the reporter notes what's in the air, what's on top and what's in the pit" {
   // This delivery opens with the table, which is set down so far out that it falls.
   seed = List.filled_by(20, n => n).first_where(n => delivery(n)[..2] == [:dining_table, :piano])
   var show = Show(seed else panic("one order in six begins that way"))
-  for x in [2.5, -1.0, -1.0] {
-    show.place(Hold { at: point(x, 9.0) })
-    for _ in 0..2400 { _ = show.tick() }
-  }
-
-  while show.phase() != :frozen { _ = show.tick() }
+  for (count, x) in [(0.0, 2.5), (10.0, -1.0), (20.0, -1.0)] { place_on(edit show, count, x) }
+  _ = play_to_phase(edit show, :frozen)
   facts = Facts(show)
   expect (facts.height, facts.aloft, facts.in_pit) == (115 + 58, 2, 1)
   expect facts.topmost == :trunk and facts.most_laden == :three
@@ -29,13 +24,13 @@ test "the reporter counts just as many pieces in the pit as were heard to crash 
   for seed in 0..40 {
     // Late pieces near the ends of the row are caught hanging, toppling or falling.
     var generator = random.new(seed), show = Show(seed), heard = List<Cue>()
-    show.place(Hold { at: point(0.0, 9.0) })
+    place_on(edit show, 0.0, 0.0)
     for count in [53.0, 57.5, 58.5, 59.5] {
       heard.append(play_to(edit show, count))
       place_on(edit show, count, (2.3 + 0.3 * generator.float()) * F64(seed % 2 * 2 - 1))
     }
 
-    while show.phase() != :frozen { heard.append(show.tick()) }
+    heard.append(play_to_phase(edit show, :frozen))
     (facts, crashes) = (Facts(show), heard.count(cue => cue is :crash))
     expect (seed, facts.in_pit) == (seed, crashes)
     expect facts.paragraphs()[1].starts_with("Nothing had fallen") == (crashes == 0)
@@ -44,6 +39,17 @@ test "the reporter counts just as many pieces in the pit as were heard to crash 
   }
 
   expect crashed >= 10 and on_the_way >= 10
+}
+
+test "a hooked piece counts as in the air just if its center is above the drumheads" {
+  (kind, count, x, turns, aloft) =
+    each((Furniture.lamp, 59.5, 2.4, 3, 2), (Furniture.dining_table, 53.5, 2.1, 0, 1))
+  var show = Show.with_order([:piano, kind], :rehearsal)
+  place_on(edit show, 0.0, 0.0)
+  place_on(edit show, count, x, turns: turns)
+  _ = play_to_phase(edit show, :frozen)
+  expect show.pile.bodies[1].bounds.bottom < -0.1
+  expect (Facts(show).aloft, Facts(show).in_pit) == (aloft, 0)
 }
 
 test "the headline goes by the height, unless four pieces are in the pit and it's under 8 m" {
@@ -71,12 +77,11 @@ test "the verdict compares the heights before and after the leap" {
 
 test "on an opening night, a piece that fell and came back isn't reported in lost property" {
   var show = Show.with_order([:dining_table], :opening_night)
-  show.place(Hold { at: point(2.5, 9.0) })
-  while show.count() < 46 { _ = show.tick() }
+  place_on(edit show, 0.0, 2.5)
+  _ = play_to(edit show, 46.0)
   expect Facts(show).paragraphs()[1] == "Lost property was holding 1, to be called for."
-  while show.count() < 47 { _ = show.tick() }
-  show.place(Hold { at: point(0.0, 9.0) })
-  while show.phase() != :frozen { _ = show.tick() }
+  place_on(edit show, 47.0, 0.0)
+  _ = play_to_phase(edit show, :frozen)
   expect Facts(show).aloft == 1
     and Facts(show).paragraphs()[1].starts_with("Lost property stood empty")
 }
@@ -84,7 +89,7 @@ test "on an opening night, a piece that fell and came back isn't reported in los
 test "the stars are printed only for an opening night, once its curtain has fallen" {
   kind = each(ShowKind.all)
   var show = Show(1, kind: kind)
-  show.place(Hold { at: point(0.0, 9.0) })
+  place_on(edit show, 0.0, 0.0)
   while show.phase() != :over {
     expect printed_stars(show) is none
     _ = show.tick()

@@ -1,9 +1,8 @@
-import ./geometry { point }
-import ./show { Hold }
+import ./helpers { place_on, play_to_tick }
 
 fn started() -> Show {
   var show = Show(1)
-  show.place(Hold { at: point(0.0, 3.0) })
+  place_on(edit show, 0.0, 0.0)
   show
 }
 
@@ -77,14 +76,14 @@ test "a wind-up swells for the time that's left, but never less than the strike 
   (tick, tempo, seconds) =
     each((360, 240, 0.5), (420, 240, 0.25), (372, 720, 0.15), (479, 240, 0.125))
   var show = started()
-  for _ in 0..tick { _ = show.tick() }
+  _ = play_to_tick(edit show, tick)
   expect seconds_to_strike(show, tempo) == seconds
 }
 
 test "a piece that comes to hand in a hurried frame has all of its time left at that frame's end" {
   frame_ms = each(16, 100, 250, 5000)
   var show = Show(1, kind: :opening_night), conductor = Conductor(), left = List<Int?>()
-  show.place(Hold { at: point(0.0, 3.0) })
+  place_on(edit show, 0.0, 0.0)
   while show.count() < 19 {
     if conductor.advance(edit show, frame_ms, 720).has(:hand(:handover)) {
       left.push(show.ticks_left())

@@ -1,4 +1,4 @@
-import ./helpers { place_on, play_to, trunk_first }
+import ./helpers { place_on, play_to, play_to_phase, trunk_first }
 import ./show { Show, ShowKind }
 
 fn heights(critics: Critics) -> List<Int> { critics.marks.map(mark => mark.height) }
@@ -39,7 +39,7 @@ test "case 7: the best height and the most stars are kept separately" {
 test "case 1: a lone trunk is marked at 0.58 m throughout" {
   var show = Show.with_order(trunk_first, :opening_night)
   place_on(edit show, 0.0, 0.0)
-  _ = play_to(edit show, 99.0)
+  _ = play_to_phase(edit show, :over)
   expect heights(show.critics) == [58, 58, 58, 58] and show.height == 58
   expect show.critics.stars() == 0
 }
@@ -77,6 +77,6 @@ test "a piece that's only balanced for twelve has fallen by the second reading" 
 
 test "case 8: a rehearsal has no critics" {
   var show = third_case(:rehearsal, 11.5)
-  _ = play_to(edit show, 99.0)
+  _ = play_to_phase(edit show, :over)
   expect show.critics.marks.is_empty() and show.next_review() is none
 }

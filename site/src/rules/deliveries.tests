@@ -1,6 +1,5 @@
 import random
-import ./geometry { point }
-import ./helpers { place_on, play_to, trunk_first }
+import ./helpers { above, place_on, play_to, play_to_phase, play_to_tick, trunk_first }
 import ./show { Cue, Hold, Show }
 
 fn opening_night() -> Show {
@@ -42,7 +41,7 @@ test "case 2: a piece comes to hand when it has arrived, and a count after the l
   var show = opening_night()
   place_on(edit show, 2.5, 0.0)
   _ = play_to(edit show, 5.0)
-  show.place(Hold { at: point(0.0, 30.0) })
+  show.place(above(0.0))
   expect show.pile.bodies.size == 2
   expect play_to(edit show, 7.0).has(:hand(:handover)) and show.in_hand() == :piano
   place_on(edit show, 10.5, 0.0)
@@ -285,9 +284,7 @@ test "in a careless show, no piece is doubled or vanishes, and the forecast come
   var show = Show(seed, kind: :opening_night), generator = random.new(seed), crashes = 0
   place_on(edit show, 0.0, 2.5)
   while show.phase() != :over {
-    if generator.below(400) == 0 {
-      show.place(Hold { at: point(generator.normal() * 3.0, 30.0) })
-    }
+    if generator.below(400) == 0 { show.place(above(generator.normal() * 3.0)) }
 
     forecast = show.deliveries.forecast(show.count())
     if is_pressing and generator.below(2000) == 0 { show.extend() }
@@ -310,7 +307,7 @@ test "the same pieces, set down at the same places and moments, behave alike in 
   var moves = List<(Int, Hold)>(), cues = List<Cue>()
   while night.phase() != :over {
     if night.in_hand() is not none and generator.below(1100) == 0 {
-      hold = Hold { at: point(generator.normal() * 2.0, 30.0), turns: generator.below(4) }
+      hold = above(generator.normal() * 2.0, turns: generator.below(4))
       moves.push((night.ticks, hold))
       night.place(hold)
     }
@@ -322,11 +319,11 @@ test "the same pieces, set down at the same places and moments, behave alike in 
   var rehearsal = Show.with_order(night.pile.bodies.map(body => body.kind), :rehearsal)
   var rehearsed = List<Cue>()
   for (tick, hold) in moves {
-    rehearsed.append(play_to(edit rehearsal, F64(tick) / 240.0))
+    rehearsed.append(play_to_tick(edit rehearsal, tick))
     rehearsal.place(hold)
   }
 
-  rehearsed.append(play_to(edit rehearsal, 99.0))
+  rehearsed.append(play_to_phase(edit rehearsal, :over))
   expect cues.has(:hand(:withdrawal)) and heard(cues) == rehearsed
   expect (night.deliveries.extensions_left < 3) == is_pressing
   expect night.pile == rehearsal.pile and night.height == rehearsal.height
@@ -354,7 +351,7 @@ fn keep_up_until(edit show: Show, count: F64) {
   while show.time() < count {
     _ = show.tick()
     if show.in_hand() is not none and show.ticks == show.deliveries.hand_tick + 120 {
-      show.place(Hold { at: point(F64(show.pile.bodies.size % 5 - 2), 30.0) })
+      show.place(above(F64(show.pile.bodies.size % 5 - 2)))
     }
   }
 }

@@ -5,7 +5,7 @@ import ./furniture { Furniture, delivery }
 import ./geometry { point }
 import ./lowering { set_down, stacked }
 import ./pile { Pile }
-import ./show { Cue, Hold, Show }
+import ./show { Cue, Hold, Phase, Show }
 import ./ticks { ticks_per_second }
 
 // Stacks the pieces all at once, and expects whatever happens next to be over in half a minute.
@@ -42,25 +42,40 @@ pub fn energy(pile: Pile) -> F64 {
   })
 }
 
-// The order of the ticket's first case.
+// A whole delivery, in an order that a show could have.
 pub const trunk_first: List<Furniture> = [
   :trunk, :dining_table, :piano, :wardrobe, :dresser, :bed, :chair, :trunk, :ladder, :stepladder,
   :clock, :chair, :lamp,
 ]
 
-// Plays on to this count, which may have a fraction, or to the curtain if that comes first.
-pub fn play_to(edit show: Show, count: F64) -> List<Cue> {
-  var cues = List<Cue>()
-  while F64(show.ticks) < (count * 240.0).round() and show.phase() is not :ready | :over {
-    cues.append(show.tick())
-  }
+// Plays on and returns the cues, but stops early if the show isn't running.
+pub fn play_to_tick(edit show: Show, tick: Int) -> List<Cue> {
+  play_while(edit show, it => it.ticks < tick)
+}
 
+// The count may have a fraction.
+pub fn play_to(edit show: Show, count: F64) -> List<Cue> {
+  play_to_tick(edit show, (count * 240.0).round().to_int_clamped())
+}
+
+pub fn play_to_phase(edit show: Show, phase: Phase) -> List<Cue> {
+  cues = play_while(edit show, it => it.phase() != phase)
+  expect show.phase() == phase
   cues
 }
 
-// Plays on to this count, and lowers the piece in hand from high above `x`.
-pub fn place_on(edit show: Show, count: F64, x: F64) {
+fn play_while(edit show: Show, goes_on: fn(Show) -> Bool) -> List<Cue> {
+  var cues = List<Cue>()
+  while goes_on(show) and show.phase() is not :ready | :over { cues.append(show.tick()) }
+  cues
+}
+
+// Holds the piece high above any tower.
+pub fn above(x: F64, turns: Int = 0) -> Hold { Hold { at: point(x, 30.0), turns } }
+
+// Plays on to this count, and sets down the piece that has to be in hand by then.
+pub fn place_on(edit show: Show, count: F64, x: F64, turns: Int = 0) {
   _ = play_to(edit show, count)
   expect show.in_hand() is not none
-  show.place(Hold { at: point(x, 30.0) })
+  show.place(above(x, turns: turns))
 }

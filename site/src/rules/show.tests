@@ -1,22 +1,14 @@
 import random
 import ./contacts { find_contacts }
-import ./helpers { energy }
+import ./helpers { above, energy, place_on, play_to, play_to_tick }
 
 fn show_of(pieces: [Furniture]) -> Show { Show.with_order(pieces, :rehearsal) }
-
-fn above(x: F64, turns: Int = 0) -> Hold { Hold { at: point(x, 30.0), turns } }
-
-fn run_until(edit show: Show, tick: Int) -> List<Cue> {
-  var cues = List<Cue>()
-  while show.ticks < tick and not show.is_over { cues.append(show.tick()) }
-  cues
-}
 
 test "the count waits for the first piece" {
   var show = Show(1)
   expect show.tick().is_empty() and show.ticks == 0 and show.phase() == :ready
   show.place(above(0.0))
-  _ = run_until(edit show, 3 * 240)
+  _ = play_to(edit show, 3.0)
   expect show.count() == 3 and show.phase() == :building
 }
 
@@ -25,18 +17,17 @@ test "pieces arrive one at a time, a count apart, until there are none" {
   show.place(above(0.0))
   show.place(above(1.0))
   expect show.pile.bodies.size == 1 and show.in_hand() is none
-  _ = run_until(edit show, 240)
+  _ = play_to(edit show, 1.0)
   expect show.in_hand() == :ladder
   show.place(above(0.0, turns: 1))
-  _ = run_until(edit show, 480)
+  _ = play_to(edit show, 2.0)
   expect show.in_hand() is none and show.height == 58 + 52
 }
 
 test "a trunk that's set down just before a beat muffles it" {
   var show = show_of([:lamp, :trunk])
   show.place(above(2.0))
-  _ = run_until(edit show, 479)
-  show.place(above(-2.0))
+  place_on(edit show, 2.0 - 1.0 / 240.0, -2.0)
   expect show.tick() == [:beat(Beat { count: 2, loads: [90, 0, 0, 0, 6] })]
 }
 
@@ -56,12 +47,11 @@ test "a stack on one drum starts to move on that drum's beats, and at no other t
 test "a stack stays perfectly still while its neighbor is thrown about by another drum" {
   var show = show_of([:ladder, :dining_table])
   show.place(above(2.0))
-  _ = run_until(edit show, 240)
-  show.place(above(-1.4))
+  place_on(edit show, 1.0, -1.4)
   before = copy show.pile.bodies
 
   // By now the table has been struck on two, three and four, and the five-drum has struck too.
-  _ = run_until(edit show, 6 * 240 - 1)
+  _ = play_to_tick(edit show, 6 * 240 - 1)
   expect show.pile.bodies[0] == before[0] and show.pile.bodies[1].position != before[1].position
   _ = show.tick()
   expect show.pile.bodies[0].motion.velocity.y > 1.0
@@ -70,9 +60,9 @@ test "a stack stays perfectly still while its neighbor is thrown about by anothe
 test "nothing can be set down once sixty has struck" {
   var show = show_of([:trunk, :ladder])
   show.place(above(0.0))
-  _ = run_until(edit show, finale_tick)
+  _ = play_to_tick(edit show, finale_tick)
   show.place(above(0.0))
-  cues = run_until(edit show, last_tick)
+  cues = play_to_tick(edit show, last_tick)
   expect cues.filter(cue => cue is :flash | :curtain) == [:flash, :curtain]
   expect show.height == 58 and show.height_at_sixty == 58
 }
@@ -80,7 +70,7 @@ test "nothing can be set down once sixty has struck" {
 test "a piece that topples off the end crashes once, and scores nothing" {
   var show = show_of([:dining_table])
   show.place(above(9.0))
-  expect run_until(edit show, last_tick).count(cue => cue is :crash) == 1
+  expect play_to_tick(edit show, last_tick).count(cue => cue is :crash) == 1
   expect show.phase() == :over and show.height == 0
 }
 
@@ -108,7 +98,7 @@ fn depth_below_center(body: Body) -> F64 { body.position.y - body.bounds.bottom 
 
 // Plays on to the flash, and follows each piece through its leap.
 fn leaps_in(edit show: Show) -> List<Leap> {
-  _ = run_until(edit show, finale_tick - 1)
+  _ = play_to_tick(edit show, finale_tick - 1)
   resting = show.pile.bodies.map(body => body.motion.velocity.length() < 0.1)
   _ = show.tick()
   leaping = copy show.pile.bodies
@@ -142,7 +132,7 @@ fn late_tower(pieces: [Furniture], moves: [(i8, u8)]) -> Show {
   var show = Show { ..show_of(pieces), ticks: 54 * 240 }
   for (x, turns) in moves {
     show.place(above(F64(x) / 100.0, turns: turns % 4))
-    _ = run_until(edit show, show.deliveries.hand_tick)
+    _ = play_to_tick(edit show, show.deliveries.hand_tick)
   }
 
   show
@@ -156,7 +146,7 @@ test "a piece is off the drums in the flash unless it's held or sent back, and s
   var show = late_tower(delivery(seed)[Int(seed) % 9..], moves)
   for leap in leaps_in(edit show) { expect leap.is_high_enough() }
   photographed = copy show.pile
-  _ = run_until(edit show, thaw_tick)
+  _ = play_to_tick(edit show, thaw_tick)
   expect show.pile == photographed
 }
 
@@ -195,7 +185,7 @@ test "the score and the loads are measured after the landing" {
     show.place(above(x))
   }
 
-  _ = run_until(edit show, last_tick)
+  _ = play_to_tick(edit show, last_tick)
   expect show.height_at_sixty == 85 + 200 + 172
   expect show.height == 85 and show.loads.sum(load => Int(load)) == 28
 }
