@@ -15,7 +15,7 @@ fn after_show(readings: [Int; 6], score: Int) -> Critics {
   critics
 }
 
-test "case 6: the lower reading is the mark, and each star stands by itself" {
+test "the lower reading is the mark, and each star stands by itself" {
   critics = after_show([338, 338, 520, 499, 700, 700], 418)
   expect heights(critics) == [338, 499, 700, 418]
   expect critics.marks.map(mark => mark.has_star()) == [true, false, true, false]
@@ -28,7 +28,7 @@ test "a star takes its whole target, in both readings" {
   expect after_show([999, 299, 999, 499, 999, 699], 0).stars() == 0
 }
 
-test "case 7: the best height and the most stars are kept separately" {
+test "the best height and the most stars are kept separately" {
   first = Records {}.after(418, after_show([338, 338, 520, 499, 700, 700], 418).stars())
   expect first == Records { height: 418, stars: 2 }
   later = after_show([0; 6], 900)
@@ -36,7 +36,7 @@ test "case 7: the best height and the most stars are kept separately" {
   expect first.after(100, 3) == Records { height: 418, stars: 3 }
 }
 
-test "case 1: a lone trunk is marked at 0.58 m throughout" {
+test "a lone trunk is marked at 0.58 m throughout" {
   var show = Show.with_order(trunk_first, :opening_night)
   place_on(edit show, 0.0, 0.0)
   _ = play_to_phase(edit show, :over)
@@ -44,14 +44,15 @@ test "case 1: a lone trunk is marked at 0.58 m throughout" {
   expect show.critics.stars() == 0
 }
 
-fn third_case(kind: ShowKind, wardrobe_on: F64) -> Show {
+// The table, the piano and the trunk make 2.58 m, and the wardrobe takes that to 4.23 m.
+fn tower_of_four(kind: ShowKind, wardrobe_on: F64) -> Show {
   var show = Show.with_order([:dining_table, :piano, :trunk, :wardrobe], kind)
   for count in [0.0, 1.5, 7.5, wardrobe_on] { place_on(edit show, count, 0.0) }
   show
 }
 
-test "case 3: the star for twelve appears on thirteen" {
-  var show = third_case(:opening_night, 11.5)
+test "the star for twelve appears on thirteen" {
+  var show = tower_of_four(:opening_night, 11.5)
   _ = play_to(edit show, 13.0 - 1.0 / 240.0)
   expect show.critics.marks.is_empty() and show.critics.next_review() == :twelve
   _ = show.tick()
@@ -59,8 +60,8 @@ test "case 3: the star for twelve appears on thirteen" {
   expect show.critics.next_review() == :twenty
 }
 
-test "case 3: a wardrobe that goes on after twelve is too late" {
-  var show = third_case(:opening_night, 12.8)
+test "a wardrobe that goes on after twelve is too late" {
+  var show = tower_of_four(:opening_night, 12.8)
   _ = play_to(edit show, 13.0)
   expect heights(show.critics) == [258] and show.critics.stars() == 0 and show.height > 400
 }
@@ -75,8 +76,8 @@ test "a piece that's only balanced for twelve has fallen by the second reading" 
   expect heights(show.critics) == [show.height] and show.height < 300
 }
 
-test "case 8: a rehearsal has no critics" {
-  var show = third_case(:rehearsal, 11.5)
+test "a rehearsal has no critics" {
+  var show = tower_of_four(:rehearsal, 11.5)
   _ = play_to_phase(edit show, :over)
   expect show.critics.marks.is_empty() and show.next_review() is none
 }

@@ -79,3 +79,25 @@ pub fn place_on(edit show: Show, count: F64, x: F64, turns: Int = 0) {
   expect show.in_hand() is not none
   show.place(above(x, turns: turns))
 }
+
+// The trunk is down in the middle, and the count has just started.
+pub fn opening_night() -> Show {
+  var show = Show.with_order(trunk_first, :opening_night)
+  place_on(edit show, 0.0, 0.0)
+  show
+}
+
+// Plays on without touching anything, and lists each piece that's in hand, from when and to when.
+pub fn turns_in_hand(edit show: Show, until: Int) -> List<(Furniture, F64, F64)> {
+  var turns = List<(Furniture, F64, F64)>(), since = show.time()
+  while show.count() < until {
+    held = show.in_hand()
+    cues = show.tick()
+    expect cues.has(:hand(:handover)) == (held is none and show.in_hand() is not none)
+    expect cues.has(:hand(:withdrawal)) == (held is not none and show.in_hand() is none)
+    if held is none { since = show.time() }
+    if held is some(kind) and show.in_hand() != kind { turns.push((kind, since, show.time())) }
+  }
+
+  turns
+}

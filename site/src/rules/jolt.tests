@@ -62,7 +62,8 @@ fn moments_of(seed: Int) -> List<Pile> {
   moments
 }
 
-// The README's rule for how fast a drumhead rises at `x`, in meters a second.
+// How fast a drumhead rises at `x`, in meters a second. It's a plain model of `Drum.kick` and
+// `bulge`, with its own numbers: the bare kick, 20% for each other drummer, the load and the bulge.
 fn plain_head_speed(period: Int, count: Int, load: Int, x: F64) -> F64 {
   drummers = [2, 3, 4, 5, 6].count(other => count % other == 0)
   bare = (1.1 + 0.2 * F64(period)) * (0.8 + 0.2 * F64(drummers))
