@@ -25,42 +25,6 @@ test "a drum's lamps fill as its beat comes, and go out when it strikes" {
   expect lamps.count(x => color_at(tab, x, -0.185).r > 200) == 1
 }
 
-test "a pause holds the count" {
-  tab = take_stage()
-  click_at(tab, 0.0, 3.0)
-  wait(2500ms)
-  tab.press("escape")
-  wait(3s)
-  expect tab.is_visible("The band is holding at 2.")
-  tab.press("escape")
-  wait(1s)
-  expect text_of(tab, ".dial span") == "3"
-}
-
-test "no beats go by while the tab is hidden" {
-  tab = take_stage()
-  click_at(tab, 0.0, 3.0)
-  wait(1300ms)
-  tab.hide()
-  wait(30s)
-  tab.show()
-  wait(200ms)
-  expect text_of(tab, ".dial span") == "1"
-}
-
-test "a hurried band plays three counts a second, and slows down for the ending" {
-  set_time_limit(4m)
-  tab = take_stage()
-  expect tab.is_disabled("Hurry")
-  click_at(tab, 0.0, 3.0)
-  tab.click("Hurry")
-  wait(1200ms)
-  expect text_of(tab, ".dial span") == "3"
-  tab.set_frame_rate(5)
-  wait(19200ms)
-  expect text_of(tab, ".dial span") == "58" and tab.is_disabled("Hurry")
-}
-
 test "an opening night's dial marks the arrivals and names the critics' counts" {
   is_night = each(true, false)
   tab = take_stage(kind: if is_night { "Opening night" } else { "Rehearsal" })

@@ -15,7 +15,7 @@ test "a held arrow glides to the end of the row, and stops when it's released" {
   expect hand.at.x == 2.45
 }
 
-test "the piece stays under the pointer as the close_up pulls back, until an arrow is pressed" {
+test "the piece stays under the pointer as the camera pulls back, until an arrow is pressed" {
   var hand = Hand()
   hand.follow(point(600.0, 300.0), close_up)
   expect hand.at.x == 1.0

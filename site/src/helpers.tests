@@ -72,3 +72,17 @@ pub fn loads(tab: BrowserTab) -> List<Int> {
   tab.texts(css(".loads li"))
     .map(it => it.words().list()[2].to_int() else panic("a load is a number"))
 }
+
+// The backdrop is a dark green, and nothing that arrives first is.
+pub fn has_furniture_at(tab: BrowserTab, x: F64) -> Bool {
+  [0.25, 0.81].any(y => {
+    color = color_at(tab, x, y)
+    color.r > color.g or color.b > 150
+  })
+}
+
+pub fn more_time() -> Text { css(".more-time") }
+
+pub fn has_extensions_left(tab: BrowserTab, remaining: Int) -> Bool {
+  text_of(tab, ".more-time") == "More time {remaining} left"
+}

@@ -1,7 +1,63 @@
 import test_tabs { BrowserTab, css, wait }
-import ./helpers { open_night_until, text_of }
+import ./helpers { has_furniture_at, open_night_until, take_stage, text_of }
 
 with test_tabs
+
+test "the arrows carry the piece, and Space sets it down" {
+  tab = take_stage()
+  tab.key_down("right")
+  wait(700ms)
+  tab.key_up("right")
+  wait(500ms)
+  tab.press("space")
+  wait(500ms)
+  expect has_furniture_at(tab, 1.6) and not has_furniture_at(tab, 0.0)
+}
+
+test "Space sets the piece down after a pause" {
+  tab = take_stage()
+  tab.click("Pause")
+  tab.click("Carry on")
+  tab.press("space")
+  expect tab.is_disabled("Turn") and not tab.is_visible("Carry on")
+}
+
+test "Space sets the piece down after a click on the placards above the stage" {
+  tab = take_stage()
+  tab.resize(700, 705)
+  tab.point_at(css(".hall"), 100.0, 20.0)
+  tab.pointer_down()
+  tab.pointer_up()
+  tab.press("space")
+  expect tab.is_visible("12 pieces to go")
+}
+
+test "every key of the game works while nothing has the focus" {
+  tab = take_stage()
+
+  // This is the gap between two of the toolbar's buttons.
+  pause = tab.bounding_box("Pause")
+  tab.point_at(css(".hall"), pause.x - 2.0, pause.y + 10.0)
+  tab.pointer_down()
+  tab.pointer_up()
+  expect not tab.is_focused(css(".stage"))
+
+  // The table goes on its end, far enough to the right to be on the five-drum.
+  for key in ["r"] + List.filled(12, "right") + [each("space", "enter")] { tab.press(key) }
+  wait(150ms)
+  expect text_of(tab, ".height").starts_with("1.8")
+  expect not text_of(tab, ".loads li").contains("Drum 5: 0 kg")
+  tab.press("h")
+  expect tab.attribute("Hurry", "aria-pressed") == "true"
+  tab.press("p")
+  expect tab.is_visible("Carry on")
+}
+
+test "a button that has the focus keeps Space and Enter for itself" {
+  tab = take_stage()
+  tab.press_in("Mute", each("space", "enter"))
+  expect tab.is_visible("Unmute") and tab.is_visible("13 pieces to go")
+}
 
 fn hold_key(tab: BrowserTab, key: Str) {
   tab.key_down(key)

@@ -37,7 +37,7 @@ test "a record from before there were two kinds of show is the rehearsal's" {
   expect text_of(tab, ".offer.opening_night p") == ""
 }
 
-test "case 7: the playbill shows all three records, and on a phone leaves room for the stage" {
+test "the playbill shows all three records, and on a phone leaves room for the stage" {
   tab = open_hall()
   tab.store(:local, "best", "610")
   tab.store(:local, "opening_night", `{"height":900,"stars":2}`)

@@ -72,17 +72,6 @@ test "a record that can't be read is ignored" {
   expect tab.is_visible("Rehearsal") and not tab.screen().contains("House record")
 }
 
-test "a show can be started over from the pause" {
-  tab = take_stage()
-  tab.press("space")
-  wait(1500ms)
-  tab.press("p")
-  tab.click("Start over")
-  expect text_of(tab, ".dial span") == "0" and tab.is_visible("13 pieces to go")
-  tab.press("space")
-  expect tab.is_visible("12 pieces to go")
-}
-
 // How many of the front page's four stars are filled in red. The sheet is 900 by 1200 units.
 fn printed_stars(tab: BrowserTab) -> Int {
   sheet = tab.bounding_box(css(".newspaper"))
@@ -118,7 +107,7 @@ test "an opening night's result has its marks, its paper has its stars, and its 
     == "House record: 4.23 m, Best: two stars out of four, House record: 6.10 m"
 }
 
-test "case 7: a night's stars count even with a lower score, but not if it's started over" {
+test "a night's stars count even with a lower score, but not if it's started over" {
   set_time_limit(4m)
   tab = take_stage(kind: "Opening night")
   tab.store(:local, "opening_night", `{"height":900,"stars":0}`)

@@ -14,7 +14,7 @@ fn has_line_at(tab: BrowserTab, height: F64, ceiling: F64) -> Bool {
 fn is_pink(color: TestColor) -> Bool { color.r > 240 and color.b > 180 and color.g < 180 }
 fn is_cream(color: TestColor) -> Bool { (color.r, color.g, color.b) == (247, 236, 210) }
 
-test "case 3: the mark for twelve is told on thirteen, with its star" {
+test "the mark for twelve is told on thirteen, with its star" {
   set_time_limit(4m)
   tab = take_stage(kind: "Opening night")
   build_for_twelve(tab)
@@ -45,7 +45,7 @@ test "each target is a line across the stage, which is in view from its first fr
   }
 }
 
-test "case 8: a rehearsal has no line, no stars and no lost property" {
+test "a rehearsal has no line, no stars and no lost property" {
   tab = take_stage()
   expect not has_line_at(tab, 3.0, 4.6)
   expect tab.count(css(".reviews, .lost-property, .time-left")) == 0
@@ -56,7 +56,7 @@ fn pixels_across(tab: BrowserTab, x: F64, y: F64) -> List<TestColor> {
   List.filled_by(29, step => tab.color_at(css(".stage"), x - 14.0 + F64(step), y))
 }
 
-test "More time, case 7: the ladder's tag hangs below the critics' words, and neither is covered" {
+test "the ladder's tag hangs below the critics' words, and neither is covered" {
   set_time_limit(4m)
   tab = open_night_until(1s)
   tab.set_frame_rate(4)

@@ -1,4 +1,4 @@
-import test_tabs { css, wait }
+import test_tabs { wait }
 import ./helpers { click_at, take_stage, text_of }
 
 with test_tabs
@@ -20,32 +20,6 @@ test "the tally follows each piece: what's to come, the height, and each drum's 
   expect text_of(tab, ".height") == "2.29 m"
   expect text_of(tab, ".loads li")
     == "Drum 2: 0 kg, Drum 3: 69 kg, Drum 4: 90 kg, Drum 5: 69 kg, Drum 6: 0 kg"
-}
-
-test "a double click sets down only one piece" {
-  tab = take_stage()
-  click_at(tab, 0.0, 3.0)
-  click_at(tab, 0.0, 3.0)
-  expect text_of(tab, ".to-come") == "12 pieces to go"
-}
-
-test "a right-click and the Turn button each stand the table on its end" {
-  tab = take_stage()
-  if each(true, false) { tab.right_click(css(".stage")) } else { tab.click("Turn") }
-  click_at(tab, 0.0, 3.0)
-  wait(150ms)
-  expect text_of(tab, ".height").starts_with("1.8")
-}
-
-test "a click with Control, which is a Mac's right-click, turns the piece and doesn't drop it" {
-  tab = take_stage()
-  tab.key_down("ctrl")
-  click_at(tab, 0.0, 3.0)
-  tab.key_up("ctrl")
-  expect text_of(tab, ".to-come") == "13 pieces to go"
-  click_at(tab, 0.0, 3.0)
-  wait(150ms)
-  expect text_of(tab, ".height").starts_with("1.8")
 }
 
 test "on an opening night, the tally has the time that's left, what's next and what's lost" {

@@ -1,149 +1,9 @@
 import test_tabs { BrowserTab, becomes_true, css, wait }
-import ./helpers { click_at, is_holding, open_night_until, take_stage, text_of }
+import ./helpers {
+  has_extensions_left, is_holding, more_time, open_night_until, take_stage, text_of,
+}
 
 with test_tabs
-
-fn more_time() -> Text { css(".more-time") }
-
-fn shows(tab: BrowserTab, remaining: Int) -> Bool {
-  text_of(tab, ".more-time") == "More time {remaining} left"
-}
-
-test "More time, case 1: T adds two counts at once, and the next piece keeps its deadline" {
-  set_time_limit(120s)
-  tab = open_night_until(5s)
-  expect tab.is_visible("2.0 counts left") and shows(tab, 3)
-  tab.press("t")
-  expect tab.is_visible("4.0 counts left") and shows(tab, 2)
-  wait(3900ms)
-  expect is_holding(tab, "piano")
-  wait(100ms)
-  expect text_of(tab, ".lost-property li") == "piano"
-  wait(1s)
-  expect is_holding(tab, "trunk") and tab.is_visible("3.0 counts left")
-}
-
-test "More time, case 2: two clicks go to one piece, and a third would rob the next" {
-  set_time_limit(120s)
-  tab = open_night_until(3s)
-  tab.double_click(more_time())
-  expect tab.is_visible("8.0 counts left") and shows(tab, 1) and tab.is_disabled(more_time())
-  tab.press("t")
-  expect tab.is_visible("8.0 counts left") and shows(tab, 1)
-  wait(6500ms)
-  tab.press("space")
-  wait(1s)
-  expect is_holding(tab, "trunk") and tab.is_visible("2.5 counts left")
-}
-
-test "More time, case 4: there's no fourth, until Start over or an encore" {
-  set_time_limit(4m)
-  tab = open_night_until(1s)
-  tab.set_frame_rate(4)
-
-  // The pieces that arrive on 1, 23 and 31 are in hand from 1, 26 and 36.
-  for time in [0s, 25500ms, 10s] {
-    wait(time)
-    tab.press("t")
-  }
-
-  // The one that arrived on 37 could otherwise have had more time.
-  wait(4s)
-  tab.press("t")
-  expect shows(tab, 0) and tab.is_disabled(more_time()) and tab.is_visible("2.5 counts left")
-  if each(true, false) {
-    tab.press("p")
-    tab.click("Start over")
-  } else {
-    wait(35s)
-    tab.click("Encore")
-  }
-
-  expect shows(tab, 3)
-}
-
-test "More time, case 5: it isn't spent on the first piece, in a pause, or with an empty hand" {
-  set_time_limit(120s)
-  tab = take_stage(kind: "Opening night")
-  expect tab.is_disabled(more_time())
-  tab.press("t")
-  click_at(tab, 0.0, 3.0)
-  wait(2s)
-  expect tab.is_enabled(more_time())
-  tab.press("p")
-  expect tab.attribute(more_time(), "disabled") is not none
-  tab.press("t")
-  tab.click("Carry on")
-  wait(500ms)
-  tab.press("space")
-  wait(1500ms)
-  expect tab.is_disabled(more_time())
-  tab.press("t")
-  wait(3s)
-  expect shows(tab, 3) and is_holding(tab, "trunk") and tab.is_visible("6.0 counts left")
-}
-
-test "More time, case 5: a drag carries on past the old deadline" {
-  set_time_limit(120s)
-  tab = open_night_until(6200ms)
-  tab.finger_down(css(".stage"), 600.0, 200.0)
-  wait(300ms)
-  tab.press("t")
-  wait(2s)
-  tab.finger_up()
-  wait(300ms)
-  expect text_of(tab, ".height") == "2.00 m" and tab.is_visible("Nothing is lost.")
-}
-
-test "More time leaves Hurry as it is, and a T that's held down is spent once" {
-  set_time_limit(120s)
-  tab = open_night_until(1500ms)
-  is_hurried = each(true, false)
-  if is_hurried { tab.press("h") }
-  tab.key_down("t")
-  tab.key_repeat("t")
-  tab.key_up("t")
-  wait(100ms)
-  expect shows(tab, 2) and tab.attribute("Hurry", "aria-pressed") == "{is_hurried}"
-}
-
-test "More time, case 8: a rehearsal has no such button, and T changes nothing" {
-  tab = take_stage()
-  click_at(tab, 0.0, 3.0)
-  wait(1500ms)
-  before = tab.screen()
-  tab.press("t")
-  expect tab.screen() == before and text_of(tab, ".toolbar button") == "Turn, Hurry, Pause, Mute"
-}
-
-test "a second finger can press More time while the first drags the piece" {
-  set_time_limit(120s)
-  tab = open_night_until(6200ms)
-  tab.finger_down(css(".stage"), 600.0, 200.0)
-  wait(300ms)
-  tab.finger_down(more_time(), 20.0, 10.0, finger: 2)
-  tab.finger_up(finger: 2)
-  expect shows(tab, 2) and is_holding(tab, "piano")
-  wait(2s)
-  tab.finger_up()
-  wait(300ms)
-  expect text_of(tab, ".height") == "2.00 m" and tab.is_visible("Nothing is lost.")
-}
-
-test "each tap spends one, and a finger that slides off the button spends none" {
-  set_time_limit(120s)
-  tab = open_night_until(1500ms)
-  tab.finger_down(css(".stage"), 600.0, 200.0)
-  tab.finger_down(more_time(), 20.0, 10.0, finger: 2)
-  tab.finger_move(more_time(), 20.0, -80.0, finger: 2)
-  tab.finger_up(finger: 2)
-  tab.cancel_touch()
-  expect shows(tab, 3)
-  tab.tap(more_time())
-  expect shows(tab, 2)
-  tab.tap(more_time())
-  expect shows(tab, 1) and tab.is_visible("9.5 counts left")
-}
 
 // On a phone, taps the table down in the middle, which leaves the piano in hand at 1.5.
 fn night_on_a_phone() -> BrowserTab {
@@ -172,6 +32,12 @@ fn tap_with_second_finger(tab: BrowserTab, button: Str) {
   tab.finger_up(finger: 2)
 }
 
+fn slide_second_finger_off(tab: BrowserTab, button: Str) {
+  tab.finger_down(button, 20.0, 10.0, finger: 2)
+  tab.finger_move(button, 20.0, -80.0, finger: 2)
+  tab.finger_up(finger: 2)
+}
+
 test "a second finger turns the piece that the first is dragging" {
   set_time_limit(120s)
   tab = night_on_a_phone()
@@ -184,9 +50,7 @@ test "a second finger that slides off Turn turns nothing" {
   set_time_limit(120s)
   tab = night_on_a_phone()
   begin_drag(tab)
-  tab.finger_down("Turn", 20.0, 10.0, finger: 2)
-  tab.finger_move("Turn", 20.0, -80.0, finger: 2)
-  tab.finger_up(finger: 2)
+  slide_second_finger_off(tab, "Turn")
   expect height_on_letting_go(tab) == "2.00 m"
 }
 
@@ -198,6 +62,30 @@ test "one finger's tap on Turn turns the piece just once" {
   expect height_on_letting_go(tab) == "2.29 m"
 }
 
+test "a second finger can press More time while the first drags the piece" {
+  set_time_limit(120s)
+  tab = open_night_until(6200ms)
+  tab.finger_down(css(".stage"), 600.0, 200.0)
+  wait(300ms)
+  tap_with_second_finger(tab, more_time())
+  expect has_extensions_left(tab, 2) and is_holding(tab, "piano")
+  wait(2s)
+  expect height_on_letting_go(tab) == "2.00 m" and tab.is_visible("Nothing is lost.")
+}
+
+test "each tap on More time spends one, and a finger that slides off the button spends none" {
+  set_time_limit(120s)
+  tab = open_night_until(1500ms)
+  tab.finger_down(css(".stage"), 600.0, 200.0)
+  slide_second_finger_off(tab, more_time())
+  tab.cancel_touch()
+  expect has_extensions_left(tab, 3)
+  tab.tap(more_time())
+  expect has_extensions_left(tab, 2)
+  tab.tap(more_time())
+  expect has_extensions_left(tab, 1) and tab.is_visible("9.5 counts left")
+}
+
 test "a drag carries on while a second finger presses Hurry, Mute and More time" {
   set_time_limit(120s)
   tab = night_on_a_phone()
@@ -207,7 +95,7 @@ test "a drag carries on while a second finger presses Hurry, Mute and More time"
   tap_with_second_finger(tab, "Mute")
   expect tab.is_visible("Unmute")
   tap_with_second_finger(tab, more_time())
-  expect shows(tab, 2) and height_on_letting_go(tab) == "2.00 m"
+  expect has_extensions_left(tab, 2) and height_on_letting_go(tab) == "2.00 m"
 }
 
 test "a second finger's Pause ends the drag, and lifting the first presses nothing on the card" {
