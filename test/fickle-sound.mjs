@@ -1,7 +1,7 @@
 #!/usr/bin/env node
 // Draws what the browser and the player do to the built page's sound, and checks what's heard. The
 // arguments choose other seeds: the first, and how many.
-import { runCases } from "./support/chromium.mjs"
+import { runTests, test } from "./support/chromium.mjs"
 
 async function playFickleShow(seed) {
   const below = bound => (seed = (seed * 48271 + 11) % 2147483647) % bound
@@ -100,8 +100,8 @@ async function playFickleShow(seed) {
 }
 
 const [first = 1, seeds = 8] = process.argv.slice(2).map(Number)
-await runCases(Array.from({ length: seeds }, (_, index) => ({
-  title: `whatever the browser does to the sound, I hear just what's due (seed ${first + index})`,
-  body: playFickleShow,
-  input: first + index,
-})))
+for (let seed = first; seed < first + seeds; seed++) {
+  test(`whatever the browser does to the sound, I hear just what's due (seed ${seed})`, playFickleShow, seed)
+}
+
+await runTests()

@@ -1,9 +1,6 @@
 #!/usr/bin/env node
 // Builds towers in the built page, measures what the front page covers and reads what it says.
-import { runCases } from "./support/chromium.mjs"
-
-const cases = []
-const test = (title, input) => cases.push({ title, body: playShow, input })
+import { runTests, test } from "./support/chromium.mjs"
 
 // A move is a count and a place to set the piece down. The whole fall is watched in the first
 // window, and the result is looked at in each of them.
@@ -61,7 +58,7 @@ const [trunkPianoTableChair, pianoTable, tableFirst] = [9, 23, 0]
 const pianoAndFirstHeadlines = 12
 
 for (const [drum, x] of [["two", -2], ["six", 2]]) {
-  test(`four pieces on the ${drum}-drum, the five drums and the front page can all be seen`, {
+  test(`four pieces on the ${drum}-drum, the five drums and the front page can all be seen`, playShow, {
     kind: "Opening night",
     seed: trunkPianoTableChair,
     moves: [0, 52.5, 54.5, 56.5].map(time => [time, x]),
@@ -89,7 +86,7 @@ for (const [tower, kind, seed, moves, first, score] of [
   ["an overhang to the left", "Opening night", pianoTable, overhang(-2.25), [1024, 768], "2.00 m"],
   ["an overhang to the right", "Opening night", pianoTable, overhang(2.25), [390, 844], "2.00 m"],
 ]) {
-  test(`the front page covers nothing of ${tower}, in any window`, {
+  test(`the front page covers nothing of ${tower}, in any window`, playShow, {
     kind, seed, moves, score, windows: [first, ...windows],
   })
 }
@@ -98,12 +95,12 @@ for (const [fate, move, story] of [
   ["hooks round the six-drum", [53.5, 2.1], "Nothing had fallen on the orchestra"],
   ["falls", [10.5, 9], "The orchestra pit had already taken delivery of 1."],
 ]) {
-  test(`of a table that ${fate}, the front page says: ${story}`, {
+  test(`of a table that ${fate}, the front page says: ${story}`, playShow, {
     kind: "Rehearsal", seed: pianoTable, moves: [[0, 0], move], score: "1.15 m", story: [story], windows: [[1200, 705]],
   })
 }
 
-test("of a lone piano, the front page counts one piece and names the drummer under it", {
+test("of a lone piano, the front page counts one piece and names the drummer under it", playShow, {
   kind: "Rehearsal",
   seed: pianoAndFirstHeadlines,
   moves: [[0, 0]],
@@ -111,7 +108,7 @@ test("of a lone piano, the front page counts one piece and names the drummer und
   windows: [[1200, 705]],
 })
 
-test("if the only piece fell, the front page reports a bare stage", {
+test("if the only piece fell, the front page reports a bare stage", playShow, {
   kind: "Rehearsal",
   seed: tableFirst,
   moves: [[0, 9]],
@@ -124,4 +121,4 @@ test("if the only piece fell, the front page reports a bare stage", {
   windows: [[1200, 705]],
 })
 
-await runCases(cases)
+await runTests()

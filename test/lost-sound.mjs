@@ -1,9 +1,6 @@
 #!/usr/bin/env node
 // Has the browser stop and restore the built page's sound.
-import { runCases } from "./support/chromium.mjs"
-
-const cases = []
-const test = (title, body, input) => cases.push({ title, body, input })
+import { runTests, test } from "./support/chromium.mjs"
 
 for (const state of ["suspended", "interrupted"]) {
   test(`the band holds when the sound is ${state}, and carries on with a wind-up`, async state => {
@@ -97,7 +94,7 @@ test("a flash that fell due in the frame before the sound came back isn't heard"
   await wait(0.2)
   await restoreSound()
   await frame(6 * frameMs)
-  expect(document.querySelector(".hall.frozen"), "the flash to have gone off")
+  expect(phase() === "frozen", "the flash to have gone off")
   expect(notes.length === 2, "no note but the two of the first piece's knock")
 })
 
@@ -135,4 +132,4 @@ test("the browser's own context is heard, pauses the show, and is heard again", 
   expect(!isPaused(), "no second pause")
 })
 
-await runCases(cases)
+await runTests()

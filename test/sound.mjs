@@ -1,9 +1,6 @@
 #!/usr/bin/env node
 // Listens to the built page's sound output, which a page test can't hear.
-import { runCases } from "./support/chromium.mjs"
-
-const cases = []
-const test = (title, body, input) => cases.push({ title, body, input })
+import { runTests, test } from "./support/chromium.mjs"
 
 test("on a fresh page, the two-drum is heard winding up, and then striking louder", async () => {
   await beginShow()
@@ -45,4 +42,4 @@ test("under the piano, the two-drum is quieter, shorter and duller", async () =>
   expect(laden.highShare < 0.7 * bare.highShare, "a duller strike" + found)
 })
 
-await runCases(cases)
+await runTests()

@@ -1,9 +1,6 @@
 #!/usr/bin/env node
 // Plays the built page in browsers that give it little or no sound.
-import { runCases } from "./support/chromium.mjs"
-
-const cases = []
-const test = (title, body, input) => cases.push({ title, body, input })
+import { runTests, test } from "./support/chromium.mjs"
 
 for (const lack of ["has no Web Audio", "can't open its sound", "ignores requests", "refuses"]) {
   test(`a show is played to its score without a pause in a browser that ${lack}`, async lack => {
@@ -51,4 +48,4 @@ test("the moment that sound takes to start is no loss", async () => {
   await expectBeatsSince(0, ["wind-up 2", "strike 2"])
 })
 
-await runCases(cases)
+await runTests()

@@ -1,4 +1,4 @@
-// Serves the built site on the loopback address, and runs each case in a fresh page of Chromium.
+// Serves the built site on the loopback address, and runs each test in a fresh page of Chromium.
 import { spawn } from "node:child_process"
 import { EventEmitter, once } from "node:events"
 import { mkdtemp, readFile, rm } from "node:fs/promises"
@@ -6,7 +6,18 @@ import { createServer } from "node:http"
 import { tmpdir } from "node:os"
 import { join } from "node:path"
 
-const caseLimitMs = 180_000
+const testLimitMs = 180_000
+
+// These files of page/ run in this order before the game does, and share their names.
+const pageHelpers = ["basics", "frames", "picture", "player", "sound"]
+
+const tests = []
+
+// The body is sent to the page as text, so it sees its input and page/, and nothing of its own file.
+// To go Back and Forward between two steps, give `{ beforeLeaving, onReturn }` as the body.
+export function test(title, body, input) {
+  tests.push({ title, body: body.beforeLeaving ?? body, onReturn: body.onReturn, input })
+}
 
 async function serve(site) {
   const server = createServer(async (request, response) => {
@@ -42,13 +53,13 @@ function launch(profile) {
   const send = (method, params = {}, sessionId) => new Promise((resolve, reject) => {
     const id = replies.size + 1
     replies.set(id, ({ result, error }) => error ? reject(Error(error.message)) : resolve(result))
-    setTimeout(reject, caseLimitMs, Error(`${method} got no answer`)).unref()
+    setTimeout(reject, testLimitMs, Error(`${method} got no answer`)).unref()
     child.stdio[3].write(JSON.stringify({ id, method, params, sessionId }) + "\0")
   })
   return { child, send, events }
 }
 
-async function runCase({ send, events }, url, source, { body, onReturn, input }) {
+async function runTest({ send, events }, url, source, { body, onReturn, input }) {
   const { browserContextId } = await send("Target.createBrowserContext")
   const { targetId } = await send("Target.createTarget", { url: "about:blank", browserContextId })
   const { sessionId } = await send("Target.attachToTarget", { targetId, flatten: true })
@@ -63,7 +74,7 @@ async function runCase({ send, events }, url, source, { body, onReturn, input })
   })
 
   async function navigate(method, params) {
-    const signal = AbortSignal.timeout(caseLimitMs)
+    const signal = AbortSignal.timeout(testLimitMs)
     await Promise.all([once(events, "Page.frameNavigated", { signal }), tell(method, params)])
   }
 
@@ -88,16 +99,15 @@ async function runCase({ send, events }, url, source, { body, onReturn, input })
   return failure
 }
 
-// A case's body is sent to the page as text, so it sees hall.js and nothing of its own file.
-// If the case has an `onReturn`, the browser then goes Back and Forward, and that's run likewise.
-export async function runCases(cases) {
-  const source = await readFile(new URL("hall.js", import.meta.url), "utf8")
+export async function runTests() {
+  const read = name => readFile(new URL(`page/${name}.js`, import.meta.url), "utf8")
+  const source = (await Promise.all(pageHelpers.map(read))).join("\n")
   const server = await serve(process.env.SITE)
   const profile = await mkdtemp(join(tmpdir(), "sixty-"))
   const { child, ...browser } = launch(profile)
   try {
-    for (const each of cases) {
-      const failure = await runCase(browser, `http://127.0.0.1:${server.address().port}/`, source, each)
+    for (const each of tests) {
+      const failure = await runTest(browser, `http://127.0.0.1:${server.address().port}/`, source, each)
       console.log(failure ? `FAILED: ${each.title}\n  ${failure}` : `ok: ${each.title}`)
       if (failure) process.exitCode = 1
     }
