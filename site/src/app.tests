@@ -1,6 +1,27 @@
-import test_tabs { css, open_tab, wait }
+import test_tabs { becomes_true, css, open_tab, wait }
+import ./helpers { open_hall, text_of }
 
 with test_tabs
+
+test "the first show in README.md scores 2.58 m, whichever piece follows the table" {
+  set_time_limit(4m)
+  (tab, order) = (open_hall(), each("table 28 kg, piano", "table 28 kg, trunk"))
+  tab.set_frame_rate(4)
+  for key in ["tab", "enter"] { tab.press(key) }
+  while not text_of(tab, ".waiting li").starts_with(order) {
+    for key in ["p", "tab", "enter"] { tab.press(key) }
+  }
+
+  for _ in 0..3 {
+    tab.press("space")
+    wait(1500ms)
+  }
+
+  expect becomes_true(1s, () => text_of(tab, ".height") == "2.58 m")
+  wait(60s)
+  expect becomes_true(25s, () => tab.is_visible("Encore"))
+  expect text_of(tab, ".result .height") == "2.58 m"
+}
 
 test "the stage fills the window, with a red curtain at its side" {
   tab = open_tab("/")

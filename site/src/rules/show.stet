@@ -193,7 +193,7 @@ pub fn Show.extend(edit self) {
 
 // Moves the show on by one tick, and returns what there is to see and hear.
 pub fn Show.tick(edit self) -> List<Cue> {
-  // specs/show.stet spells out each of these, in the same order.
+  // specs/show.stet spells these out: the beats, the furniture, the deliveries and the marks.
   claim keeps_the_count(old self, self, result)
   claim announces_each_strike(old self, self, result)
   claim announces_nothing_else(self, result)
